@@ -1,0 +1,91 @@
+// The disk buffer, and the tapes that it drains to. Only this file can take data out of it.
+import ./catalog { Cartridge, cartridge_count, tape_length }
+
+pub const buffer_capacity = 1500
+pub const largest_run = 60
+
+pub type RunSize = Int where 1 <= it <= largest_run
+
+// One file of new data from the accelerator.
+pub data Run { id: Int, size: RunSize }
+
+// An unbroken stretch of tape that holds the first `length` gigabytes of a run.
+pub data Extent { run: Run, length: Int }
+
+pub type Buffer {
+  pub readonly accepted: List<Run>,
+  pub readonly runs: List<Run>,
+  pub readonly fill: Int,
+  pub readonly lost: Int,
+  pub readonly tapes: List<List<Extent>>,
+}
+  claim @tapes.size == cartridge_count
+  claim @fill == @runs.sum(run => run.size) and @fill <= buffer_capacity
+  // New data leaves the buffer only after it's fully on tape.
+  claim every run in @accepted { @runs.has(run) or is_on_tape(@tapes, run) }
+
+pub spec fn is_on_tape(tapes: [List<Extent>], run: Run) -> Bool {
+  any cartridge in 0..tapes.size { tapes[cartridge].has(Extent { run, length: run.size }) }
+}
+
+pub fn Buffer.new() -> Buffer {
+  Buffer { accepted: [], runs: [], fill: 0, lost: 0, tapes: List.filled(cartridge_count, []) }
+}
+
+// A run that doesn't fit is lost at the door. Nothing is ever pushed out to make room for it.
+pub fn Buffer.accept(edit self, size: RunSize) -> Bool {
+  claim result == (old @fill + size <= buffer_capacity)
+  claim @fill + @lost == old @fill + old @lost + size
+  claim identical(@tapes, old @tapes)
+  spec run = Run { id: old @accepted.size, size }
+  claim @runs == if result { old @runs + [run] } else { old @runs }
+  claim @accepted == if result { old @accepted + [run] } else { old @accepted }
+
+  if @fill + size > buffer_capacity {
+    @lost += size
+    return false
+  }
+
+  arrived = Run { id: @accepted.size, size }
+  @accepted.push(arrived)
+  @runs.push(arrived)
+  @fill += size
+  true
+}
+
+pub fn Buffer.used(self, cartridge: Cartridge) -> Int {
+  @tapes[cartridge].sum(extent => extent.length)
+}
+
+// Whether any run at all would still fit on the cartridge.
+pub fn Buffer.has_room(self, cartridge: Cartridge) -> Bool {
+  @used(cartridge) + largest_run <= tape_length
+}
+
+// Writes the run's next gigabyte at the end of the tape. If that was its last, the run leaves the
+// buffer and this returns true. A copy that was broken off stays on its tape as dead space.
+pub fn Buffer.write_gigabyte(edit self, cartridge: Cartridge, run: Run) -> Bool {
+  claim @used(cartridge) == old @used(cartridge) + 1
+  claim every other: Cartridge { other == cartridge or @tapes[other] == old @tapes[other] }
+  claim @accepted == old @accepted
+  claim @fill == old @fill - if result { run.size } else { 0 }
+
+  at = @runs.find(run) else panic("only a run that's in the buffer is written")
+  length = extend_tape(edit @tapes[cartridge], run)
+  prove @tapes[cartridge].has(Extent { run, length })
+  if length < run.size { return false }
+  _ = @runs.remove(at)
+  @fill -= run.size
+  true
+}
+
+// Returns how much of the run is now at the end of the tape.
+fn extend_tape(edit tape: List<Extent>, run: Run) -> Int {
+  if edit tape.last() is some(last) and last.run == run and last.length < run.size {
+    last.length += 1
+    return last.length
+  }
+
+  tape.push(Extent { run, length: 1 })
+  1
+}
