@@ -1,0 +1,49 @@
+// The choices that the operator can make about how the console schedules its work.
+import ./buffer { buffer_capacity }
+import ./catalog { Cartridge, Experiment, drive_count, owner }
+
+pub table Order | title: Str {
+  grouped       | "By cartridge"
+  arrival       | "First come"
+}
+
+pub table Priority | title: Str {
+  low              | "Low"
+  normal           | "Normal"
+  high             | "High"
+}
+
+pub type LimitMinutes = Int where 5 <= it <= 60
+pub type BatchSize = Int where 1 <= it <= 8
+pub type WriteMark = Int where 20 <= it <= 90
+
+pub data Policy {
+  order: Order = :grouped,
+  limit_minutes: LimitMinutes = 20,
+  smallest_batch: BatchSize = 1,
+  write_mark: WriteMark = 40,
+  priorities: List<Priority> = List.filled(Experiment.all.size, Priority.normal),
+}
+
+// Drives that were called to write stay until the buffer is down to this percentage, so that they
+// don't change cartridges back and forth around the mark.
+pub const drained_percent = 10
+
+pub fn Policy.waiting_limit(self) -> Int { @limit_minutes * 60 }
+
+pub fn Policy.priority_of(self, cartridge: Cartridge) -> Priority {
+  experiment = owner(cartridge) else return :normal
+  @priorities[Int(experiment)]
+}
+
+// How many gigabytes in the buffer call each drive to write. The first is at the operator's mark,
+// and the rest are spread evenly between there and the top.
+pub fn Policy.write_levels(self) -> List<Int> {
+  mark = buffer_capacity * @write_mark / 100
+  List.filled_by(drive_count, step => mark + (buffer_capacity - mark) * step / drive_count)
+}
+
+pub fn Policy.writers_wanted(self, fill: Int, wanted_so_far: Int) -> Int {
+  if fill * 100 <= buffer_capacity * drained_percent { return 0 }
+  max(wanted_so_far, @write_levels().count(level => fill >= level))
+}

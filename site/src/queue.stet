@@ -1,0 +1,79 @@
+// The requests that are waiting, and the rule that protects the ones that have waited too long.
+// Times are seconds since the shift began.
+import ./catalog { Cartridge, TapeFile }
+
+pub data Request { file: TapeFile, physicist: Text, asked_at: Int, is_rushed: Bool = false }
+
+pub type Queue { pub readonly requests: List<Request> }
+  // The oldest request comes first.
+  claim every later in 0..@requests.size {
+    every earlier in 0..later { @requests[earlier].asked_at <= @requests[later].asked_at }
+  }
+
+// What the rule needs to know besides the queue. `mounted` has the cartridges that are in a drive
+// and are staying there to be read.
+pub data Situation { now: Int, waiting_limit: Int, mounted: List<Cartridge> }
+
+pub fn Situation.is_overdue(self, request: Request) -> Bool {
+  claim result == (@now > request.asked_at + @waiting_limit)
+
+  @now - request.asked_at > @waiting_limit
+}
+
+// A request is stranded if it's past the limit and still needs its cartridge loaded.
+fn Situation.is_stranded(self, request: Request) -> Bool {
+  @is_overdue(request) and not @mounted.has(request.file.cartridge)
+}
+
+// Loading the cartridge is fair if someone is waiting for it who has waited at least as long as
+// each stranded request.
+pub spec fn is_fair_load(requests: [Request], situation: Situation, cartridge: Cartridge) -> Bool {
+  any cause in requests {
+    cause.file.cartridge == cartridge and every other in requests {
+      other.asked_at >= cause.asked_at
+        or situation.now - other.asked_at <= situation.waiting_limit
+        or situation.mounted.has(other.file.cartridge)
+    }
+  }
+}
+
+pub fn Queue.new() -> Queue { Queue { requests: [] } }
+
+pub fn Queue.may_load(self, situation: Situation, cartridge: Cartridge) -> Bool {
+  claim result == is_fair_load(@requests, situation, cartridge)
+
+  cause = @oldest_on(cartridge) else return false
+  stranded = @requests.first_where(request => situation.is_stranded(request)) else return true
+  cause.asked_at <= stranded.asked_at
+}
+
+pub fn Queue.oldest_on(self, cartridge: Cartridge) -> read Request? {
+  @requests.first_where(request => request.file.cartridge == cartridge)
+}
+
+pub fn Queue.waiting_on(self, cartridge: Cartridge) -> List<Request> {
+  @requests.filter(request => request.file.cartridge == cartridge)
+}
+
+pub fn Queue.add(edit self, request: Request) {
+  claim is_permutation(@requests, old @requests + [request])
+
+  at = @requests.find_where(other => other.asked_at > request.asked_at) else @requests.size
+  @requests.insert(at, request)
+}
+
+// One reading of a file answers everyone who asked for it. Returns their requests.
+pub fn Queue.deliver(edit self, file: TapeFile) -> List<Request> {
+  claim result == (old @requests).filter(request => request.file == file)
+  claim @requests == (old @requests).filter(request => request.file != file)
+
+  answered = @requests.filter(request => request.file == file)
+  @requests.retain(request => request.file != file)
+  answered
+}
+
+pub fn Queue.set_rushed(edit self, cartridge: Cartridge, is_rushed: Bool) {
+  for edit request in @requests {
+    if request.file.cartridge == cartridge { request.is_rushed = is_rushed }
+  }
+}
