@@ -1,0 +1,118 @@
+// Chooses which cartridge to load and which file to read. These are only proposals: a load still
+// has to get past `Queue.may_load` when the robot reaches the drive.
+import ./catalog { Cartridge, TapeFile }
+import ./policy { Policy, Priority }
+import ./queue { Queue, Request, Situation }
+
+// Why a cartridge has its place in line, from the most pressing reason to the least.
+pub table Standing | title: Str {
+  overdue          | "Past the limit"
+  rushed           | "Rushed"
+  high             | "High priority"
+  ready            | "Ready"
+  low              | "Low priority"
+  gathering        | "Gathering more"
+}
+
+// The requests that one load would answer.
+pub data Batch { cartridge: Cartridge, size: Int, oldest: Request, is_rushed: Bool }
+
+// Every cartridge that someone is waiting for, in the order that they'd be loaded.
+pub fn ranked_batches(queue: Queue, policy: Policy, situation: Situation) -> List<Batch> {
+  var batches = group_by_cartridge(queue)
+  if policy.order == :arrival { return batches }
+
+  // The sort is stable, so the batch with the oldest request wins a tie.
+  batches.sort_by(batch => {
+    standing = batch.standing(policy, situation)
+    (Int(standing), if standing is :overdue | :rushed { 0 } else { -batch.size })
+  })
+
+  batches
+}
+
+fn group_by_cartridge(queue: Queue) -> List<Batch> {
+  var batches = Map<Cartridge, Batch>()
+  for request in queue.requests {
+    cartridge = request.file.cartridge
+    edit batch = batches.get_or_insert(cartridge, Batch {
+      cartridge,
+      size: 0,
+      oldest: request,
+      is_rushed: false,
+    })
+
+    batch.size += 1
+    if request.is_rushed { batch.is_rushed = true }
+  }
+
+  batches.values()
+}
+
+pub fn Batch.standing(self, policy: Policy, situation: Situation) -> Standing {
+  if situation.is_overdue(@oldest) { return :overdue }
+  if policy.order == :arrival { return :ready }
+  if @is_rushed { return :rushed }
+
+  // A small batch waits for company, but leaves half of the limit for getting a drive.
+  has_time = (situation.now - @oldest.asked_at) * 2 < situation.waiting_limit
+  standing_for(policy.priority_of(@cartridge), @size < policy.smallest_batch and has_time)
+}
+
+table standing_for(priority: Priority, can_gather: Bool) -> Standing {
+  :high   | _     => :high
+  _       | true  => :gathering
+  :normal | false => :ready
+  :low    | false => :low
+}
+
+pub fn next_load(
+  queue: Queue,
+  policy: Policy,
+  situation: Situation,
+  shelved: [Cartridge?],
+) -> Batch? {
+  ranked_batches(queue, policy, situation).first_where(batch => {
+    shelved[batch.cartridge] is not none
+      and batch.standing(policy, situation) != :gathering
+      and queue.may_load(situation, batch.cartridge)
+  })
+}
+
+// The file that a drive should read next, or none if it should give up its cartridge. The head is
+// at 0 only if nothing has been read since the load.
+pub fn next_read(
+  queue: Queue,
+  policy: Policy,
+  situation: Situation,
+  cartridge: Cartridge,
+  head: Int,
+) -> TapeFile? {
+  match policy.order {
+    :grouped => next_along_tape(queue, situation, cartridge, head)
+    :arrival => next_in_line(queue, situation, cartridge, head)
+  }
+}
+
+fn next_along_tape(
+  queue: Queue,
+  situation: Situation,
+  cartridge: Cartridge,
+  head: Int,
+) -> TapeFile? {
+  files = queue.waiting_on(cartridge).map(request => request.file).sorted_by(file => file.start)
+  if files.first_where(file => file.start >= head) is some(ahead) { return ahead }
+
+  // Going back for another pass has to be as fair as a new load, or a popular cartridge could keep
+  // its drive for ever.
+  if queue.may_load(situation, cartridge) { files.first() } else { none }
+}
+
+fn next_in_line(queue: Queue, situation: Situation, cartridge: Cartridge, head: Int) -> TapeFile? {
+  if head == 0 { return queue.oldest_on(cartridge)?.file }
+  next = try queue.requests.first_where(request => {
+    request.file.cartridge == cartridge or not situation.mounted.has(request.file.cartridge)
+  })
+
+  if next.file.cartridge == cartridge { next.file } else { none }
+}

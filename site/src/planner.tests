@@ -1,0 +1,70 @@
+import ./helpers { queue_of, request }
+import ./library { Library }
+
+// The limit is 20 minutes, as it is in the default policy.
+fn at_time(now: Int, mounted: List<Cartridge> = []) -> Situation {
+  Situation { now, waiting_limit: 1200, mounted }
+}
+
+fn line(queue: Queue, policy: Policy, now: Int) -> List<Cartridge> {
+  ranked_batches(queue, policy, at_time(now)).map(batch => batch.cartridge)
+}
+
+// One request for Argus, then one for Boreas, and then two for Calypso.
+fn mixed_queue() -> Queue {
+  queue_of([request(0, 1), request(8, 1, at: 10), request(16, 1, at: 20), request(16, 2, at: 30)])
+}
+
+test "the largest batch goes first, and then the oldest" {
+  expect line(mixed_queue(), Policy {}, 60) == [16, 0, 8]
+}
+
+test "priority beats size, a rush beats priority, and the limit beats them all" {
+  var queue = mixed_queue()
+  policy = Policy { priorities: [:normal, :high, :low, :normal] }
+  expect line(queue, policy, 60) == [8, 0, 16]
+  queue.set_rushed(16, true)
+  expect line(queue, policy, 60) == [16, 8, 0]
+  expect line(queue, policy, 1201) == [0, 16, 8]
+  expect line(queue, policy, 5000) == [0, 8, 16]
+}
+
+test "first come, first served takes no notice of size or priority" {
+  policy = Policy { order: :arrival, priorities: [:low, :high, :high, :high] }
+  expect line(mixed_queue(), policy, 60) == [0, 8, 16]
+}
+
+test "a small batch gathers for half of the limit" {
+  (queue, policy) = (queue_of([request(3, 1)]), Policy { smallest_batch: 2 })
+  expect next_load(queue, policy, at_time(599), Library().slots) is none
+  expect next_load(queue, policy, at_time(600), Library().slots)?.cartridge == 3
+}
+
+test "nothing is loaded while an overdue request's cartridge is on its way back to the rack" {
+  var library = Library()
+  library.exchange(:slot(0))
+  expect next_load(mixed_queue(), Policy {}, at_time(1200), library.slots)?.cartridge == 16
+  expect next_load(mixed_queue(), Policy {}, at_time(1201), library.slots) is none
+}
+
+test "files are read along the tape, and those behind the head wait for the next pass" {
+  queue = queue_of([request(0, 9), request(0, 2), request(0, 5)])
+  heads = [0, request(0, 2).file.end(), request(0, 5).file.end(), request(0, 9).file.end()]
+  numbers =
+    heads.map(head => next_read(queue, Policy {}, at_time(0, mounted: [0]), 0, head)?.number)
+  expect numbers == [2, 5, 9, 2]
+}
+
+test "there's no second pass while an older request is stranded" {
+  queue = queue_of([request(8, 1), request(0, 2, at: 10)])
+  expect next_read(queue, Policy {}, at_time(1200, mounted: [0]), 0, 900)?.number == 2
+  expect next_read(queue, Policy {}, at_time(1201, mounted: [0]), 0, 900) is none
+}
+
+test "first come, first served reads what it was loaded for, and then yields to the next in line" {
+  queue = queue_of([request(8, 1), request(0, 9, at: 5), request(0, 2, at: 10)])
+  policy = Policy { order: :arrival }
+  expect next_read(queue, policy, at_time(20, mounted: [0]), 0, 0)?.number == 9
+  expect next_read(queue, policy, at_time(20, mounted: [0]), 0, 500) is none
+  expect next_read(queue, policy, at_time(20, mounted: [0, 8]), 0, 500)?.number == 9
+}
