@@ -1,0 +1,16 @@
+test "seconds of the same activity join into a span, and idle ones don't count as busy" {
+  var logbook = Logbook {}
+  expect logbook.moving_share() is none
+  day: List<Activity> = [:idle, :changing, :reading, :reading, :winding, :writing, :writing, :off]
+  for now, activity in day { logbook.spend(1, activity, now) }
+  expect logbook.spans[1].map(span => span.to) == [1, 2, 4, 5, 7, 8]
+  expect logbook.spans[0].is_empty()
+  expect logbook.moving_share() == 67 and logbook.share_of([:winding]) == 17
+}
+
+test "waits have an average and a longest" {
+  var waits = Waits {}
+  expect waits.average() is none
+  for seconds in [10, 80, 30] { waits.add(seconds) }
+  expect waits.average() == 40 and waits.longest == 80
+}
