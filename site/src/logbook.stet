@@ -22,7 +22,7 @@ pub type Event =
   | switched(DriveId, is_enabled: Bool)
   | began_losing_data
 
-pub type Refusal = drive_disabled | older_request | not_wanted
+pub type Refusal = drive_disabled | older_request
 
 pub data Entry { at: Int, event: Event }
 

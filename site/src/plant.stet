@@ -1,0 +1,175 @@
+// The whole installation, a second at a time. What to do next is decided in dispatch.stet, and
+// this file carries it out.
+import ./buffer { Buffer }
+import ./catalog { Cartridge, DriveId, TapeFile, drive_count, is_archive }
+import ./dispatch
+import ./drive { Drive, threading_seconds }
+import ./library { Library }
+import ./logbook { Activity, Logbook, Refusal, Waits }
+import ./policy { Policy }
+import ./queue { Queue, Request, Situation, is_fair_load }
+import ./robot { Load, Robot }
+
+// Something that the operator or the outside world does to the plant.
+pub type Input =
+  | ask(Request)
+  | set_policy(Policy)
+  | set_enabled(DriveId, Bool)
+  | set_rushed(Cartridge, Bool)
+
+pub type Plant {
+  pub readonly now: Int = 0,
+  pub readonly policy: Policy = Policy {},
+  pub readonly library: Library = Library(),
+  pub readonly queue: Queue = Queue(),
+  pub readonly buffer: Buffer = Buffer(),
+  pub readonly drives: List<Drive> = List.filled(drive_count, Drive {}),
+  pub readonly robot: Robot = Robot {},
+  pub readonly logbook: Logbook = Logbook {},
+}
+
+pub fn Plant.new() -> Plant { Plant {} }
+
+pub fn Plant.apply(edit self, input: Input) {
+  claim identical(@library, old @library)
+
+  match input {
+    :ask(request) => @queue.add(request)
+    :set_policy(policy) => @policy = policy
+    :set_rushed(cartridge, is_rushed) => @queue.set_rushed(cartridge, is_rushed)
+    :set_enabled(id, is_enabled) => {
+      if @drives[id].is_enabled != is_enabled { @logbook.note(@now, :switched(id, is_enabled)) }
+      @drives[id].set_enabled(is_enabled)
+    }
+  }
+}
+
+pub fn Plant.tick(edit self) {
+  // Once a request passes the waiting limit, no newer one gets a cartridge loaded ahead of it.
+  claim every id: DriveId {
+    if @library.drives[id] is some(cartridge) and (old @library).drives[id] != cartridge {
+      (old @drives)[id].is_enabled
+        and (not is_archive(cartridge)
+          or is_fair_load(old @queue.requests, old @situation(), cartridge))
+    }
+  }
+
+  @run_robot()
+  for id in 0..drive_count { @run_drive(id) }
+  @now += 1
+}
+
+pub fn Plant.situation(self) -> Situation {
+  claim result.now == @now and result.waiting_limit == @policy.limit_minutes * 60
+  claim every cartridge in result.mounted {
+    any id in 0..drive_count {
+      @library.drives[id] == cartridge and @drives[id].is_working()
+    }
+  }
+
+  var mounted = List<Cartridge>()
+  for id in 0..drive_count {
+    if @library.drives[id] is some(cartridge) and @drives[id].is_working() {
+      mounted.push(cartridge)
+    }
+  }
+
+  Situation { now: @now, waiting_limit: @policy.waiting_limit(), mounted }
+}
+
+// Everyone's wait, counting those who are still waiting. Leaving them out would flatter a
+// schedule that ignores people.
+pub fn Plant.waits(self) -> Waits {
+  var waits = @logbook.waits
+  for request in @queue.requests { waits.add(@now - request.asked_at) }
+  waits
+}
+
+fn Plant.run_robot(edit self) {
+  if @robot.has_arrived() { @finish_trip() }
+  if @robot.errand == :resting and dispatch.next_errand(self) is some((errand, place)) {
+    @robot.send(errand, place)
+  }
+
+  @robot.tick()
+}
+
+fn Plant.finish_trip(edit self) {
+  match (@robot.to, @library.gripper) {
+    (:drive(id), some(cartridge)) => @try_to_load(id, cartridge)
+    (:drive(id), none) => {
+      cartridge = @library.drives[id] else panic("the robot only collects from a full drive")
+      @library.exchange(:drive(id))
+      @drives[id].phase = :empty
+      @robot.send(:shelving(cartridge), :slot(cartridge))
+    }
+    (:slot(slot), _) => {
+      @library.exchange(:slot(slot))
+      if @robot.load() is some(load) {
+        @robot.send(:loading(load), :drive(load.drive))
+      } else {
+        @robot.rest()
+      }
+    }
+  }
+}
+
+// A request may have passed the limit since the robot set out, so the load is judged here, at the
+// mouth of the drive.
+fn Plant.try_to_load(edit self, id: DriveId, cartridge: Cartridge) {
+  load = @robot.load() else panic("the robot only brings a cartridge to a drive to load it")
+  if @refusal(id, cartridge) is some(refusal) {
+    @logbook.note(@now, :turned_back(load, refusal))
+    @robot.send(:shelving(cartridge), :slot(cartridge))
+    return
+  }
+
+  @library.exchange(:drive(id))
+  @drives[id].phase = :threading(threading_seconds)
+  @logbook.note(@now, :loaded(load))
+  @robot.rest()
+}
+
+fn Plant.refusal(self, id: DriveId, cartridge: Cartridge) -> Refusal? {
+  if not @drives[id].is_enabled { return :drive_disabled }
+  if is_archive(cartridge) and not @queue.may_load(@situation(), cartridge) {
+    return :older_request
+  }
+
+  none
+}
+
+fn Plant.run_drive(edit self, id: DriveId) {
+  claim identical(@library, old @library)
+
+  if @drives[id].phase == :ready { @assign(id) }
+  @logbook.spend(id, @activity(id), @now)
+  match @drives[id].tick() {
+    some(:read_file(file)) => if @drives[id].head == file.end() { @deliver(id, file) }
+    else => {}
+  }
+}
+
+fn Plant.assign(edit self, id: DriveId) {
+  match dispatch.next_step(self, id) {
+    :begin(transfer, position) => @drives[id].begin(transfer, position)
+    :release => @drives[id].release()
+  }
+}
+
+fn Plant.deliver(edit self, id: DriveId, file: TapeFile) {
+  for request in @queue.deliver(file) { @logbook.waits.add(@now + 1 - request.asked_at) }
+  @drives[id].phase = :ready
+}
+
+pub fn Plant.activity(self, id: DriveId) -> Activity {
+  match @drives[id].phase {
+    :moving(:read_file(_)) => :reading
+    :moving(:write_run(_)) => :writing
+    :winding(_, _) | :rewinding => :winding
+    :threading(_) | :unthreading(_) | :ejected => :changing
+    :empty if not @drives[id].is_enabled => :off
+    :empty if @robot.is_loading(id) => :changing
+    :empty | :ready => :idle
+  }
+}
