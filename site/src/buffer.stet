@@ -1,5 +1,5 @@
 // The disk buffer, and the tapes that it drains to. Only this file can take data out of it.
-import ./catalog { Cartridge, cartridge_count, tape_length }
+import ./catalog { Cartridge, archive_count, cartridge_count, tape_length }
 
 pub const buffer_capacity = 1500
 pub const largest_run = 60
@@ -60,6 +60,14 @@ pub fn Buffer.used(self, cartridge: Cartridge) -> Int {
 // Whether any run at all would still fit on the cartridge.
 pub fn Buffer.has_room(self, cartridge: Cartridge) -> Bool {
   @used(cartridge) + largest_run <= tape_length
+}
+
+pub fn Buffer.has_tape_left(self) -> Bool {
+  for cartridge in archive_count..cartridge_count {
+    if @has_room(cartridge) { return true }
+  }
+
+  false
 }
 
 // Writes the run's next gigabyte at the end of the tape. If that was its last, the run leaves the

@@ -1,22 +1,27 @@
 // Decides what the robot and the drives do next. It only looks at the plant, and changes nothing.
-import ./catalog { DriveId, drive_count }
+import ./catalog { Cartridge, DriveId, archive_count, cartridge_count, is_archive }
 import ./drive { Transfer }
 import ./library { Place }
 import ./planner
 import ./plant { Plant }
 import ./robot { Errand, Load }
 
-pub type Step = begin(Transfer, position: Int) | release
+pub type Step = begin(Transfer, position: Int) | stand_by | release | give_way
 
 // Filling an empty drive comes before tidying a cartridge away, since it gets data moving sooner.
 pub fn next_errand(plant: Plant) -> (Errand, Place)? {
   if next_load(plant) is some(load) { return (:loading(load), :slot(load.cartridge)) }
   id = try plant.drives.find_where(drive => drive.phase == :ejected)
-  (:shelving(try plant.library.drives[id]), :drive(id))
+  (:shelving(plant.cartridge_in(id)), :drive(id))
 }
 
+// Writing comes before reading, since a reader can wait and the accelerator can't.
 fn next_load(plant: Plant) -> Load? {
   id = try plant.drives.find_where(drive => drive.is_enabled and drive.phase == :empty)
+  if writers_missing(plant) > 0 and cartridge_to_write(plant) is some(cartridge) {
+    return Load { cartridge, drive: id, purpose: :writing }
+  }
+
   situation = plant.situation()
   batch = try planner.next_load(plant.queue, plant.policy, situation, plant.library.slots)
   standing = batch.standing(plant.policy, situation)
@@ -25,9 +30,46 @@ fn next_load(plant: Plant) -> Load? {
 
 // What a drive should do now that it's between transfers.
 pub fn next_step(plant: Plant, id: DriveId) -> Step {
-  cartridge = plant.library.drives[id] else panic("a drive that's ready has a cartridge")
+  cartridge = plant.cartridge_in(id)
+  if not is_archive(cartridge) { return next_write(plant, cartridge) }
   head = plant.drives[id].head
   file = planner.next_read(plant.queue, plant.policy, plant.situation(), cartridge, head)
     else return :release
+  if cartridge_to_give_up(plant) == cartridge { return :give_way }
   :begin(:read_file(file), file.start)
+}
+
+// Writes the oldest run that no other drive has started on.
+fn next_write(plant: Plant, cartridge: Cartridge) -> Step {
+  if plant.writers_wanted == 0 or not plant.buffer.has_room(cartridge) { return :release }
+  run = plant.buffer.runs.first_where(run => {
+    not plant.drives.any(drive => drive.transfer() == Transfer.write_run(run))
+  }) else return :stand_by
+
+  :begin(:write_run(run), plant.buffer.used(cartridge))
+}
+
+fn writers_missing(plant: Plant) -> Int {
+  writing = plant.situation().mounted.count(cartridge => not is_archive(cartridge))
+  plant.writers_wanted - writing
+}
+
+fn cartridge_to_write(plant: Plant) -> Cartridge? {
+  for cartridge in archive_count..cartridge_count {
+    if plant.library.is_shelved(cartridge) and plant.buffer.has_room(cartridge) { return cartridge }
+  }
+
+  none
+}
+
+// If the buffer needs more drives than are free or about to be, one has to stop reading. That's
+// the one with the fewest requests, and one with an overdue request only if there's no other.
+fn cartridge_to_give_up(plant: Plant) -> Cartridge? {
+  free = plant.drives.count(drive => drive.is_enabled and not drive.is_working())
+  if writers_missing(plant) <= free or cartridge_to_write(plant) is none { return none }
+  situation = plant.situation()
+  situation.mounted.filter(is_archive).min_by(cartridge => {
+    waiting = plant.queue.waiting_on(cartridge)
+    (waiting.any(request => situation.is_overdue(request)), waiting.size)
+  })
 }

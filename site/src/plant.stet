@@ -1,6 +1,6 @@
 // The whole installation, a second at a time. What to do next is decided in dispatch.stet, and
 // this file carries it out.
-import ./buffer { Buffer }
+import ./buffer { Buffer, Run, RunSize }
 import ./catalog { Cartridge, DriveId, TapeFile, drive_count, is_archive }
 import ./dispatch
 import ./drive { Drive, threading_seconds }
@@ -13,6 +13,7 @@ import ./robot { Load, Robot }
 // Something that the operator or the outside world does to the plant.
 pub type Input =
   | ask(Request)
+  | record(RunSize)
   | set_policy(Policy)
   | set_enabled(DriveId, Bool)
   | set_rushed(Cartridge, Bool)
@@ -26,6 +27,8 @@ pub type Plant {
   pub readonly drives: List<Drive> = List.filled(drive_count, Drive {}),
   pub readonly robot: Robot = Robot {},
   pub readonly logbook: Logbook = Logbook {},
+  pub readonly writers_wanted: Int = 0,
+  pub readonly is_losing_data: Bool = false,
 }
 
 pub fn Plant.new() -> Plant { Plant {} }
@@ -35,6 +38,7 @@ pub fn Plant.apply(edit self, input: Input) {
 
   match input {
     :ask(request) => @queue.add(request)
+    :record(size) => @record(size)
     :set_policy(policy) => @policy = policy
     :set_rushed(cartridge, is_rushed) => @queue.set_rushed(cartridge, is_rushed)
     :set_enabled(id, is_enabled) => {
@@ -42,6 +46,12 @@ pub fn Plant.apply(edit self, input: Input) {
       @drives[id].set_enabled(is_enabled)
     }
   }
+}
+
+fn Plant.record(edit self, size: RunSize) {
+  is_lost = not @buffer.accept(size)
+  if is_lost and not @is_losing_data { @logbook.note(@now, :began_losing_data) }
+  @is_losing_data = is_lost
 }
 
 pub fn Plant.tick(edit self) {
@@ -54,6 +64,7 @@ pub fn Plant.tick(edit self) {
     }
   }
 
+  @writers_wanted = @policy.writers_wanted(@buffer.fill, @writers_wanted)
   @run_robot()
   for id in 0..drive_count { @run_drive(id) }
   @now += 1
@@ -98,7 +109,7 @@ fn Plant.finish_trip(edit self) {
   match (@robot.to, @library.gripper) {
     (:drive(id), some(cartridge)) => @try_to_load(id, cartridge)
     (:drive(id), none) => {
-      cartridge = @library.drives[id] else panic("the robot only collects from a full drive")
+      cartridge = @cartridge_in(id)
       @library.exchange(:drive(id))
       @drives[id].phase = :empty
       @robot.send(:shelving(cartridge), :slot(cartridge))
@@ -146,20 +157,34 @@ fn Plant.run_drive(edit self, id: DriveId) {
   @logbook.spend(id, @activity(id), @now)
   match @drives[id].tick() {
     some(:read_file(file)) => if @drives[id].head == file.end() { @deliver(id, file) }
-    else => {}
+    some(:write_run(run)) => @write(id, run)
+    none => {}
   }
 }
 
 fn Plant.assign(edit self, id: DriveId) {
   match dispatch.next_step(self, id) {
     :begin(transfer, position) => @drives[id].begin(transfer, position)
+    :stand_by => {}
     :release => @drives[id].release()
+    :give_way => {
+      @logbook.note(@now, :gave_way(id, @cartridge_in(id)))
+      @drives[id].release()
+    }
   }
 }
 
 fn Plant.deliver(edit self, id: DriveId, file: TapeFile) {
   for request in @queue.deliver(file) { @logbook.waits.add(@now + 1 - request.asked_at) }
   @drives[id].phase = :ready
+}
+
+fn Plant.write(edit self, id: DriveId, run: Run) {
+  if @buffer.write_gigabyte(@cartridge_in(id), run) { @drives[id].phase = :ready }
+}
+
+pub fn Plant.cartridge_in(self, id: DriveId) -> Cartridge {
+  @library.drives[id] else panic("a drive that isn't empty has a cartridge")
 }
 
 pub fn Plant.activity(self, id: DriveId) -> Activity {

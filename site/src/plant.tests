@@ -1,4 +1,6 @@
+import ./catalog { tape_length }
 import ./helpers { request }
+import ./policy { BatchSize, LimitMinutes, Order, WriteMark }
 
 fn run(edit plant: Plant, seconds: Int) {
   for _ in 0..seconds { plant.tick() }
@@ -102,4 +104,129 @@ test "a popular cartridge can't keep the only drive from an overdue request" {
   }
 
   expect plant.queue.waiting_on(8).is_empty()
+}
+
+fn record(edit plant: Plant, runs: Int) {
+  for _ in 0..runs { plant.apply(:record(50)) }
+}
+
+test "writing starts at the mark, and stops when the buffer is drained" {
+  var plant = Plant()
+  record(edit plant, 11)
+  run(edit plant, 300)
+  expect loads(plant).is_empty() and plant.buffer.fill == 550
+  record(edit plant, 1)
+  run(edit plant, 900)
+  expect loads(plant) == [32] and plant.buffer.fill == 150 and plant.buffer.used(32) == 450
+  expect plant.logbook.seconds_of(:writing) == 450 and plant.library == Library()
+}
+
+test "a full cartridge is changed for a blank one" {
+  var plant = with_one_drive()
+  record(edit plant, 30)
+  run(edit plant, 2000)
+  expect loads(plant) == [32, 33]
+  expect plant.buffer.used(32) == 1150 and plant.buffer.used(33) == 200
+}
+
+test "the reader with the fewest requests finishes its file, and gives way to writing" {
+  var plant = Plant()
+  for id in 2..drive_count { plant.apply(:set_enabled(id, false)) }
+  for number in 1..=9 { plant.apply(:ask(request(0, number))) }
+  for number in 1..=4 { plant.apply(:ask(request(8, number))) }
+  run_until(edit plant, it => it.activity(1) == :reading)
+  record(edit plant, 12)
+  run_until(edit plant, it => it.activity(1) == :writing)
+  expect plant.queue.waiting_on(8).size == 3 and plant.library.drives[0] == 0
+  expect plant.logbook.entries.count(entry => entry.event == :gave_way(1, 8)) == 1
+}
+
+test "a run whose drive is disabled stays in the buffer, and is written again from its start" {
+  var plant = Plant()
+  record(edit plant, 12)
+  run_until(edit plant, it => it.buffer.used(32) == 49)
+  plant.apply(:set_enabled(0, false))
+  run_until(edit plant, it => it.buffer.fill < 600)
+  expect plant.buffer.used(32) == 49 and plant.buffer.used(33) == 50
+  expect plant.buffer.tapes[33][0].run.id == 0
+}
+
+test "with every drive disabled the buffer overflows, and the log says so once" {
+  var plant = with_one_drive()
+  plant.apply(:set_enabled(0, false))
+  record(edit plant, 33)
+  run(edit plant, 100)
+  expect plant.buffer.fill == 1500 and plant.buffer.lost == 150
+  expect plant.logbook.entries.count(entry => entry.event == :began_losing_data) == 1
+}
+
+test "when the blank tape runs out, the data stays in the buffer and reading goes on" {
+  var plant = Plant()
+  for _ in 0..14 {
+    record(edit plant, 30)
+    run(edit plant, 900)
+  }
+
+  expect not plant.buffer.has_tape_left() and plant.buffer.fill == 1500
+  plant.apply(:ask(request(0, 1, at: plant.now)))
+  run_until(edit plant, it => it.queue.requests.is_empty())
+}
+
+type Move =
+  | ask_for(u8, u8)
+  | fill(u8)
+  | toggle(DriveId)
+  | rush(u8)
+  | choose(Order, LimitMinutes, BatchSize, WriteMark)
+  | pass(u8)
+
+fn play(edit plant: Plant, move: Move) {
+  match move {
+    :ask_for(cartridge, number) => {
+      plant.apply(:ask(request(Int(cartridge % 32), Int(number % 20) + 1, at: plant.now)))
+    }
+    :fill(runs) => record(edit plant, Int(runs % 10))
+    :toggle(id) => plant.apply(:set_enabled(id, not plant.drives[id].is_enabled))
+    :rush(cartridge) => plant.apply(:set_rushed(Int(cartridge % 32), true))
+    :choose(order, limit_minutes, smallest_batch, write_mark) => {
+      plant.apply(:set_policy(Policy { order, limit_minutes, smallest_batch, write_mark }))
+    }
+    :pass(seconds) => for _ in 0..seconds { tick_and_check(edit plant) }
+  }
+}
+
+fn tick_and_check(edit plant: Plant) {
+  plant.tick()
+  for id, drive in plant.drives {
+    expect (drive.phase == :empty) == (plant.library.drives[id] is none)
+    expect 0 <= drive.head <= tape_length
+    if drive.phase is :moving(:write_run(_)) {
+      expect drive.head == plant.buffer.used(plant.cartridge_in(id))
+    }
+
+    if drive.phase is :moving(:read_file(file)) { expect file.cartridge == plant.cartridge_in(id) }
+    if drive.phase is :moving(_) { expect drive.is_enabled }
+  }
+}
+
+fn has_work(plant: Plant) -> Bool {
+  must_write = plant.buffer.fill >= plant.policy.write_levels()[0] and plant.buffer.has_tape_left()
+  must_write or not plant.queue.requests.is_empty() or plant.library.slots.has(none)
+}
+
+test "whatever the operator did, the work all gets done once the drives are back" (
+  moves: List<Move>,
+) {
+  set_time_limit(120s)
+  var plant = Plant()
+  for move in moves { play(edit plant, move) }
+  for id in 0..drive_count { plant.apply(:set_enabled(id, true)) }
+  deadline = plant.now + 4 * 3600
+  while has_work(plant) {
+    expect plant.now < deadline
+    tick_and_check(edit plant)
+  }
+
+  expect plant.logbook.waits.count == moves.count(move => move is :ask_for(_, _))
+  expect plant.logbook.seconds.sum() == plant.now * drive_count
 }
