@@ -1,0 +1,58 @@
+fn played(scenario: Scenario, policy: Policy = Policy {}) -> Shift {
+  var shift = Shift(scenario, policy)
+  shift.advance(shift_seconds + 99)
+  shift
+}
+
+test "in every scenario the usual settings lose no data, and beat first come, first served" {
+  shift = played(each(Scenario.all))
+  (plant, rival) = (shift.plant, shift.rival)
+  expect shift.is_over() and plant.now == shift_seconds and shift.upcoming.is_empty()
+  expect plant.buffer.lost == 0
+  expect plant.waits().count == rival.waits().count
+  expect plant.waits().total < rival.waits().total
+  expect plant.logbook.loads < rival.logbook.loads
+  expect (plant.logbook.moving_share() else 0) > (rival.logbook.moving_share() else 100)
+}
+
+test "larger batches buy fewer loads with longer waits" {
+  (eager, patient) = (played(:ordinary), played(:ordinary, policy: Policy { smallest_batch: 6 }))
+  expect patient.plant.logbook.loads < eager.plant.logbook.loads
+  expect patient.plant.waits().total > eager.plant.waits().total
+}
+
+test "writing too late loses data under a record beam" {
+  expect played(:record, policy: Policy { write_mark: 90 }).plant.buffer.lost > 0
+}
+
+test "the rival gets the same work and orders, so it ties with first come, first served" {
+  var shift = Shift(:ordinary, Policy { order: :arrival, write_mark: 60 })
+  shift.advance(500)
+  shift.apply(:set_enabled(1, false))
+  shift.advance(3000)
+  expect shift.plant == shift.rival
+}
+
+// This works out the waiting rule afresh from what can be seen from outside, without the code's
+// own idea of which cartridges count as loaded.
+test "in a hard shift, nobody past the limit sees a newer request's cartridge loaded first" {
+  var shift =
+    Shift(:conference, Policy { limit_minutes: 10, priorities: [:high, :low, :normal, :low] })
+  var loads_past_limit = 0
+  while not shift.is_over() {
+    (now, drives, requests) =
+      (shift.plant.now, shift.plant.library.drives, shift.plant.queue.requests)
+    if now % 700 == 0 { shift.apply(:set_enabled(2, now % 1400 == 0)) }
+    shift.advance(1)
+    for id, held in shift.plant.library.drives {
+      if held == drives[id] { continue }
+      cause = requests.first_where(request => request.file.cartridge == held) else continue
+      if now - cause.asked_at > 600 { loads_past_limit += 1 }
+      for other in requests.filter(request => request.asked_at < min(cause.asked_at, now - 600)) {
+        expect drives.has(other.file.cartridge)
+      }
+    }
+  }
+
+  expect loads_past_limit > 40
+}
