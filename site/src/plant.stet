@@ -88,6 +88,10 @@ pub fn Plant.situation(self) -> Situation {
   Situation { now: @now, waiting_limit: @policy.waiting_limit(), mounted }
 }
 
+pub fn Plant.is_overdue(self, cartridge: Cartridge) -> Bool {
+  @queue.oldest_on(cartridge) is some(oldest) and @situation().is_overdue(oldest)
+}
+
 // Everyone's wait, counting those who are still waiting. Leaving them out would flatter a
 // schedule that ignores people.
 pub fn Plant.waits(self) -> Waits {

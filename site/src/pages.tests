@@ -1,0 +1,35 @@
+// Helpers for the tests that open the page.
+import test_tabs { BrowserTab, css, open_tab, wait }
+import ./policy { Policy }
+import ./scenario { Scenario }
+import ./shift { Shift }
+
+// Opens the page with its clock stopped at the start of the shift.
+pub fn open_paused() -> BrowserTab {
+  tab = open_tab("/")
+  tab.click("Pause")
+  tab.set_frame_rate(4)
+  tab
+}
+
+// The seconds since the shift began, by the page's own clock.
+pub fn now_on(tab: BrowserTab) -> Int {
+  parts = tab.texts(css(".clock"))[0].split(':').list().filter_map(part => part.to_int())
+  (parts[0] - 8) * 3600 + parts[1] * 60 + parts[2]
+}
+
+// Lets at least this much of the shift go by, and pauses again.
+pub fn play_for(tab: BrowserTab, seconds: Int) {
+  end = now_on(tab) + seconds
+  tab.click(if seconds > 400 { "500×" } else { "20×" })
+  tab.click("Play")
+  while now_on(tab) < end { wait(250ms) }
+  tab.click("Pause")
+}
+
+// What the page should be showing if the operator hasn't touched anything but the clock.
+pub fn untouched_shift(tab: BrowserTab) -> Shift {
+  var expected = Shift(Scenario.ordinary, Policy {})
+  expected.advance(now_on(tab))
+  expected
+}
