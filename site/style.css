@@ -43,6 +43,8 @@ html, body { background: #0d1018; }
 
 .panel { min-width: 0; border: 1px solid var(--line); border-radius: 12px; background: var(--panel); }
 
+.caption { margin: 0; padding: 0.4rem 0.85rem; color: var(--muted-foreground); font-size: 0.85rem; }
+
 .floor { display: grid; grid-template-columns: minmax(0, 58fr) minmax(0, 46fr) minmax(0, 19fr); gap: 0.75rem; }
 
 @media (max-width: 62rem) {

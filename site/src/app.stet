@@ -1,3 +1,4 @@
+import ./drive_bank { DriveBank }
 import ./hall { Hall }
 import ./top_bar { TopBar }
 
@@ -6,6 +7,7 @@ view Page() {
     <TopBar/>
     <div class="floor">
       <Hall/>
+      <DriveBank/>
     </div>
   </main>
 }

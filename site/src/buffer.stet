@@ -57,6 +57,11 @@ pub fn Buffer.used(self, cartridge: Cartridge) -> Int {
   @tapes[cartridge].sum(extent => extent.length)
 }
 
+// How much of the run is at the end of the cartridge's tape.
+pub fn Buffer.written_at_end(self, cartridge: Cartridge, run: Run) -> Int {
+  if @tapes[cartridge].last() is some(last) and last.run == run { last.length } else { 0 }
+}
+
 // Whether any run at all would still fit on the cartridge.
 pub fn Buffer.has_room(self, cartridge: Cartridge) -> Bool {
   @used(cartridge) + largest_run <= tape_length

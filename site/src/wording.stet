@@ -1,5 +1,6 @@
 // How the plant's numbers and doings are put into words.
-import ./catalog { DriveId, label }
+import ./buffer { Run }
+import ./catalog { DriveId, TapeFile, label }
 import ./plant { Plant }
 import ./robot { Purpose }
 
@@ -33,5 +34,36 @@ pub fn robot_status(plant: Plant) -> Text {
     :loading(load) => "Fetching {label(load.cartridge)} {purpose(load.purpose)}"
     :shelving(cartridge) if is_holding => "Returning {label(cartridge)} to its slot"
     :shelving(cartridge) => "Collecting {label(cartridge)}"
+  }
+}
+
+pub fn drive_status(plant: Plant, id: DriveId) -> Text {
+  drive = plant.drives[id]
+  cartridge = plant.library.drives[id].map(label) else ""
+  match drive.phase {
+    :empty if not drive.is_enabled => "Switched off"
+    :empty if plant.robot.is_loading(id) => "The robot is bringing a cartridge"
+    :empty => "Empty"
+    :threading(_) => "Threading {cartridge}"
+    :ready => "{cartridge} is ready"
+    :winding(_, :read_file(file)) => "To {file.name()}{readers(plant, file)}"
+    :winding(_, :write_run(_)) => "To the end of the data on {cartridge}"
+    :moving(:read_file(file)) =>
+      "{file.name()}, {drive.head - file.start} of {file.size} GB{readers(plant, file)}"
+    :moving(:write_run(run)) => "{run_name(run)} to {cartridge}, {plant.buffer.written_at_end(plant.cartridge_in(id), run)} of {run.size} GB"
+    :rewinding => "Rewinding {cartridge}"
+    :unthreading(_) => "Unthreading {cartridge}"
+    :ejected => "{cartridge} is waiting for the robot"
+  }
+}
+
+pub fn run_name(run: Run) -> Text { "Run {run.id + 1}" }
+
+fn readers(plant: Plant, file: TapeFile) -> Text {
+  waiting = plant.queue.requests.filter(request => request.file == file)
+  match waiting {
+    [] => ""
+    [only] => " for {only.physicist}"
+    [first, ..] => " for {first.physicist} and {waiting.size - 1} more"
   }
 }

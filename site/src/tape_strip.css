@@ -1,0 +1,7 @@
+.strip { display: block; width: 100%; height: 20px; overflow: visible; }
+.tape { fill: #3a2f2b; }
+.bare .tape { fill: var(--well); }
+.mark { fill: var(--tint); stroke: var(--panel); vector-effect: non-scaling-stroke; }
+.overdue { fill: var(--alarm); }
+.dead { fill: #6b7280; }
+.head { stroke: white; stroke-width: 2.5; stroke-linecap: round; vector-effect: non-scaling-stroke; }
