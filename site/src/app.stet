@@ -1,3 +1,4 @@
+import ./buffer_tank { BufferTank }
 import ./drive_bank { DriveBank }
 import ./hall { Hall }
 import ./top_bar { TopBar }
@@ -8,6 +9,7 @@ view Page() {
     <div class="floor">
       <Hall/>
       <DriveBank/>
+      <BufferTank/>
     </div>
   </main>
 }

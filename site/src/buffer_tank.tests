@@ -1,0 +1,26 @@
+import test_tabs { css }
+import ./pages { open_paused, play_for, untouched_shift }
+
+with test_tabs
+
+test "the tank has a layer for each run, and the one that's being written is still in it" {
+  tab = open_paused()
+  expect tab.is_visible("450 of 1,500 GB") and tab.count(css(".run")) == 10
+  expect tab.count(css(".copied")) == 0 and tab.texts(css(".called")).is_empty()
+  while tab.count(css(".copied")) == 0 { play_for(tab, 10) }
+  buffer = untouched_shift(tab).plant.buffer
+  expect buffer.runs[0].id == 0 and tab.count(css(".run")) == buffer.runs.size
+  expect tab.attribute(css(".copied"), "width") == "{buffer.used(32) * 100 / 45}"
+  expect tab.is_visible("{buffer.fill} of 1,500 GB") and tab.texts(css(".called")) == ["1 writer"]
+}
+
+test "with every drive disabled, the page warns that data is being lost" {
+  tab = open_paused()
+  for number in 1..=4 { tab.click("Drive {number} enabled") }
+  play_for(tab, 1000)
+  expect not tab.is_visible("Full, and losing data")
+  play_for(tab, 700)
+  expect tab.is_visible("Full, and losing data") and tab.texts(css(".beam")) == ["Beam on"]
+  play_for(tab, 1000)
+  expect tab.texts(css(".beam")) == ["Beam off"]
+}
