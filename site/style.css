@@ -45,6 +45,18 @@ html, body { background: #0d1018; }
 
 .caption { margin: 0; padding: 0.4rem 0.85rem; color: var(--muted-foreground); font-size: 0.85rem; }
 
+/* One entry in a legend. */
+.key { color: var(--muted-foreground); font-size: 0.8rem; }
+.key::before {
+  content: "";
+  display: inline-block;
+  width: 0.6rem;
+  height: 0.6rem;
+  margin-inline-end: 0.35rem;
+  border-radius: 2px;
+  background: var(--doing);
+}
+
 .floor { display: grid; grid-template-columns: minmax(0, 58fr) minmax(0, 46fr) minmax(0, 19fr); gap: 0.75rem; }
 
 @media (max-width: 62rem) {

@@ -92,6 +92,11 @@ pub fn Plant.is_overdue(self, cartridge: Cartridge) -> Bool {
   @queue.oldest_on(cartridge) is some(oldest) and @situation().is_overdue(oldest)
 }
 
+pub fn Plant.overdue_count(self) -> Int {
+  situation = @situation()
+  @queue.requests.count(request => situation.is_overdue(request))
+}
+
 // Everyone's wait, counting those who are still waiting. Leaving them out would flatter a
 // schedule that ignores people.
 pub fn Plant.waits(self) -> Waits {

@@ -12,6 +12,20 @@ pub fn clock(now: Int) -> Text {
 
 pub fn clock_with_seconds(now: Int) -> Text { "{clock(now)}:{(now % 60).zero_pad(2)}" }
 
+pub fn wait(seconds: Int?) -> Text {
+  total = seconds else return "–"
+  if total < 3600 { return "{total / 60}m {(total % 60).zero_pad(2)}s" }
+  "{total / 3600}h {(total / 60 % 60).zero_pad(2)}m"
+}
+
+expect [wait(59), wait(3599), wait(3900)] == ["0m 59s", "59m 59s", "1h 05m"]
+
+pub fn percent(share: Int?) -> Text {
+  if share is some(number) { "{number}%" } else { "–" }
+}
+
+pub fn gigabytes(size: Int) -> Text { "{size.with_commas()} GB" }
+
 pub fn drive_name(id: DriveId) -> Text { "Drive {id + 1}" }
 
 pub fn purpose(why: Purpose) -> Text {

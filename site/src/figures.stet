@@ -1,0 +1,74 @@
+// The shift's headline numbers, each beside what first come, first served would have managed.
+import ./logbook { busy_activities }
+import ./station
+import ./wording
+
+pub view Figures() {
+  plant = station.shift.plant
+  rival = station.shift.rival
+
+  <dl class="figures panel">
+    <div class="moving">
+      <Figure
+        name="Time moving data"
+        ours={wording.percent(plant.logbook.moving_share())}
+        theirs={wording.percent(rival.logbook.moving_share())}
+      />
+      <TimeBar/>
+    </div>
+    <div>
+      <Figure
+        name="Average wait"
+        ours={wording.wait(plant.waits().average())}
+        theirs={wording.wait(rival.waits().average())}
+      />
+    </div>
+    <div class.alarming={plant.overdue_count() > 0}>
+      <Figure
+        name="Past the limit"
+        ours="{plant.overdue_count()}"
+        theirs="{rival.overdue_count()}"
+      />
+    </div>
+    <div>
+      <Figure name="Cartridge loads" ours="{plant.logbook.loads}" theirs="{rival.logbook.loads}"/>
+    </div>
+    <div class.alarming={plant.buffer.lost > 0}>
+      <Figure
+        name="New data lost"
+        ours={wording.gigabytes(plant.buffer.lost)}
+        theirs={wording.gigabytes(rival.buffer.lost)}
+      />
+    </div>
+  </dl>
+}
+
+view Figure(name: Str, ours: Str, theirs: Str) {
+  <dt>{name}</dt>
+  <dd class="ours">{ours}</dd>
+  <dd
+    class="theirs"
+    data-tip="The same shift, if requests were read strictly in the order they came"
+  >
+    "First come: {theirs}"
+  </dd>
+}
+
+view TimeBar() {
+  logbook = station.shift.plant.logbook
+
+  <dd class="breakdown">
+    <div class="bar" aria-hidden="true">
+      for activity in busy_activities {
+        <span class="doing-{activity.name}" style.flex-grow={logbook.seconds_of(activity)}></span>
+      }
+    </div>
+    <ul aria-label="Shares of the drives’ busy time">
+      for activity in busy_activities {
+        <li class="key doing-{activity.name}">
+          "{activity.title} "<b>{wording.percent(logbook.share_of([activity]))}</b>
+        </li>
+      }
+    </ul>
+  </dd>
+}
