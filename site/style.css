@@ -58,8 +58,9 @@ html, body { background: #0d1018; }
 }
 
 .floor { display: grid; grid-template-columns: minmax(0, 58fr) minmax(0, 46fr) minmax(0, 19fr); gap: 0.75rem; }
+.desk { display: grid; grid-template-columns: minmax(0, 1fr) 22rem; gap: 0.75rem; }
 
 @media (max-width: 62rem) {
   .console { padding-inline: 0.6rem; }
-  .floor { grid-template-columns: minmax(0, 1fr); }
+  .floor, .desk { grid-template-columns: minmax(0, 1fr); }
 }

@@ -1,5 +1,6 @@
 import widgets/tooltips
 import ./buffer_tank { BufferTank }
+import ./controls { Controls }
 import ./drive_bank { DriveBank }
 import ./figures { Figures }
 import ./hall { Hall }
@@ -13,6 +14,9 @@ view Page() {
       <Hall/>
       <DriveBank/>
       <BufferTank/>
+    </div>
+    <div class="desk">
+      <Controls/>
     </div>
     <tooltips.Tooltips/>
   </main>

@@ -1,0 +1,14 @@
+.controls { padding: 0.5rem 0.85rem 0.85rem; font-size: 0.88rem; }
+header { display: flex; align-items: center; justify-content: space-between; margin-bottom: 0.4rem; }
+h2 { margin: 0; font-size: 0.95rem; }
+fieldset { display: grid; gap: 0.3rem; min-width: 0; margin: 0; padding: 0; border: 0; }
+fieldset fieldset:disabled :is(span, b, small) { opacity: 0.45; }
+
+.choice { display: flex; align-items: center; justify-content: space-between; }
+.choice .segmented { width: 13.5rem; }
+.choice button { flex: 1; min-height: 1.6rem; padding-block: 0; font-size: 0.8rem; }
+.experiment { color: var(--tint); font-weight: 600; }
+
+.slider { grid-template-columns: 1fr auto; gap: 0; margin-top: 0.4rem; font-size: inherit; }
+.slider input, .slider small { grid-column: 1 / -1; width: 100%; margin: 0; }
+.slider small { font-size: 0.77rem; line-height: 1.3; }

@@ -1,0 +1,141 @@
+// The operator's say in the schedule. Each change takes effect at once.
+import ./catalog { Experiment }
+import ./policy { BatchSize, LimitMinutes, Order, Policy, Priority, WriteMark }
+import ./station
+
+live settings = station.shift.plant.policy
+
+fn change(changed: Policy) { station.give(:set_policy(changed)) }
+
+fn set_priority(experiment: Experiment, priority: Priority) {
+  var changed = copy @settings
+  changed.priorities[Int(experiment)] = priority
+  change(changed)
+}
+
+pub view Controls() {
+  <section class="panel controls" aria-labelledby="controls-title">
+    <header>
+      <h2 id="controls-title">"Your orders"</h2>
+      <button
+        class="ghost small"
+        disabled={@settings == Policy {} or station.shift.is_over()}
+        on.click={change(Policy {})}
+      >
+        "Reset"
+      </button>
+    </header>
+    <fieldset disabled={station.shift.is_over()}>
+      <div class="choice">
+        <span>"Read files"</span>
+        <div class="segmented" role="group" aria-label="Reading order">
+          for order in Order.all {
+            <button
+              aria-pressed={order == @settings.order}
+              on.click={change(Policy { ..@settings, order })}
+            >
+              {order.title}
+            </button>
+          }
+        </div>
+      </div>
+      <fieldset disabled={@settings.order == :arrival}>
+        for experiment in Experiment.all { <PriorityChoice experiment={experiment}/> }
+        <BatchSlider/>
+      </fieldset>
+      <LimitSlider/>
+      <MarkSlider/>
+    </fieldset>
+  </section>
+}
+
+view PriorityChoice(experiment: Experiment) {
+  <div class="choice">
+    <span class="experiment tint-{experiment.name}">{experiment.title}</span>
+    <div class="segmented" role="group" aria-label="Priority of {experiment.title}">
+      for priority in Priority.all {
+        <button
+          aria-label="{experiment.title}: {priority.title}"
+          aria-pressed={@settings.priorities[Int(experiment)] == priority}
+          on.click={set_priority(experiment, priority)}
+        >
+          {priority.title}
+        </button>
+      }
+    </div>
+  </div>
+}
+
+view BatchSlider() {
+  size = @settings.smallest_batch
+
+  <Slider
+    name="Smallest batch"
+    shown={size.with_noun("request", "requests")}
+    low={1}
+    high={8}
+    setting={size}
+    on.slide={change(Policy { ..@settings, smallest_batch: BatchSize.of(value) else return })}
+  >
+    "A smaller one waits for company, for up to half the limit. That saves loads, and readers pay for it."
+  </Slider>
+}
+
+view LimitSlider() {
+  minutes = @settings.limit_minutes
+
+  <Slider
+    name="Waiting limit"
+    shown="{minutes} min"
+    low={5}
+    high={60}
+    step={5}
+    setting={minutes}
+    on.slide={change(Policy { ..@settings, limit_minutes: LimitMinutes.of(value) else return })}
+  >
+    "Once a request has waited longer, no newer one gets a cartridge loaded ahead of it."
+  </Slider>
+}
+
+view MarkSlider() {
+  mark = @settings.write_mark
+
+  <Slider
+    name="Start writing at"
+    shown="{mark}% full"
+    low={20}
+    high={90}
+    step={5}
+    setting={mark}
+    on.slide={change(Policy { ..@settings, write_mark: WriteMark.of(value) else return })}
+  >
+    "Starting later leaves the drives to readers for longer, but a full buffer loses new data."
+  </Slider>
+}
+
+view Slider(
+  name: Str,
+  shown: Str,
+  low: Int,
+  high: Int,
+  step: Int = 1,
+  setting: Int,
+  on.slide: Int,
+  children: view(),
+) {
+  <label class="slider">
+    <span>{name}</span>
+    <b>{shown}</b>
+    <input
+      type="range"
+      aria-label={name}
+      aria-valuetext={shown}
+      min={low}
+      max={high}
+      step={step}
+      value={setting}
+      on.input={on.slide(value)}
+    />
+    <small>children()</small>
+  </label>
+}
