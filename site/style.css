@@ -15,6 +15,17 @@
   --changing: #ff9a45;
 }
 
+/* Stet's own parts take on the console's blue grays. */
+:root, .dark {
+  --background: light-dark(white, #151a25);
+  --card: light-dark(white, #151a25);
+  --popover: light-dark(white, #1b2130);
+  --muted: light-dark(#f4f5f7, #232a3a);
+  --secondary: light-dark(#f4f5f7, #232a3a);
+  --accent: light-dark(#f4f5f7, #2a3246);
+  --border: light-dark(#e2e4e9, #272f41);
+}
+
 html, body { background: #0d1018; }
 
 /* A tint says whose data something is, and `--doing` says what a drive is up to. */
@@ -56,6 +67,15 @@ html, body { background: #0d1018; }
   border-radius: 2px;
   background: var(--doing);
 }
+
+/* A cartridge's label, where it's named in a table or a list. */
+.tag { padding: 0.1rem 0.4rem; border: 0; border-radius: 4px; background: var(--tint); color: #14181f; font: 700 0.8rem var(--font-mono); }
+
+.load-order { max-height: 27rem; border: 0; }
+.load-order td { padding-block: 0.25rem; }
+.load-order td:last-child { padding-inline-end: 0.85rem; }
+
+.papers { overflow: hidden; }
 
 .floor { display: grid; grid-template-columns: minmax(0, 58fr) minmax(0, 46fr) minmax(0, 19fr); gap: 0.75rem; }
 .desk { display: grid; grid-template-columns: minmax(0, 1fr) 22rem; gap: 0.75rem; }

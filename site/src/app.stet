@@ -4,6 +4,7 @@ import ./controls { Controls }
 import ./drive_bank { DriveBank }
 import ./figures { Figures }
 import ./hall { Hall }
+import ./load_order { LoadOrder }
 import ./top_bar { TopBar }
 
 view Page() {
@@ -16,6 +17,7 @@ view Page() {
       <BufferTank/>
     </div>
     <div class="desk">
+      <section class="panel papers"><LoadOrder/></section>
       <Controls/>
     </div>
     <tooltips.Tooltips/>

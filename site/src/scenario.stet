@@ -19,6 +19,8 @@ const physicists: List<Text> = [
   "Jansen", "Kowalski", "Lindqvist", "Mehta", "Nakamura", "Okafor", "Petrov", "Quispe", "Rossi",
 ]
 
+const early_visitors = 9
+
 // In each hour the beam runs for this long, and then the ring is refilled.
 const beam_seconds = 45 * 60
 
@@ -41,10 +43,10 @@ fn requests(edit rng: Rng, visits_an_hour: Int) -> List<Arrival> {
   var popular = List.filled_by(archive_count, cartridge => cartridge)
   rng.shuffle(edit popular)
 
-  // The shift opens with five physicists already at their desks.
+  // The shift opens with some physicists already at their desks.
   var arrivals = List<Arrival>()
-  for visitor in 0..(5 + visits_an_hour * shift_seconds / 3600) {
-    start = if visitor < 5 { 0 } else { rng.below(shift_seconds) }
+  for visitor in 0..(early_visitors + visits_an_hour * shift_seconds / 3600) {
+    start = if visitor < early_visitors { 0 } else { rng.below(shift_seconds) }
 
     // Taking the lower of two draws makes some cartridges much more popular than others.
     cartridges =

@@ -1,0 +1,8 @@
+.standing { display: inline-block; min-width: 6.5rem; color: var(--muted-foreground); }
+.standing.ready { color: var(--foreground); }
+.standing.high, .standing.rushed { color: var(--reading); }
+.standing.overdue { color: var(--alarm); font-weight: 600; }
+.standing.coming { color: var(--changing); }
+.rush { min-height: 1.6rem; padding-block: 0; }
+.rush[aria-pressed="true"] { background: var(--reading); color: #14181f; }
+.tape { min-width: 9rem; }

@@ -1,0 +1,55 @@
+import test_tabs { BrowserTab, css }
+import ./pages { open_paused, play_for, untouched_shift }
+
+with test_tabs
+
+fn order_on(tab: BrowserTab) -> List<Text> { tab.texts(css(".load-order .tag")) }
+
+test "the table has the cartridges that need a drive, with the largest batch first" {
+  tab = open_paused()
+  play_for(tab, 200)
+  plant = untouched_shift(tab).plant
+  var wanted = Map<Cartridge, (Int, Int)>()
+  for request in plant.queue.requests {
+    if plant.situation().mounted.has(request.file.cartridge) { continue }
+    wanted.get_or_insert(request.file.cartridge, (0, plant.now - request.asked_at)).0 += 1
+  }
+
+  rows = wanted.map((cartridge, tally) => (cartridge, tally.0, tally.1)).sorted_by(row => -row.1)
+  expect rows.size > 3
+  expect order_on(tab) == rows.map(row => label(row.0))
+  expect tab.texts(css(".load-order .requests")) == rows.map(row => "{row.1}")
+  expect tab.texts(css(".load-order .waited")) == rows.map(row => wording.wait(row.2))
+}
+
+test "a rush moves a cartridge to the front, and a second press puts it back" {
+  tab = open_paused()
+  before = order_on(tab)
+  last = before[before.size - 1]
+  tab.click("Rush {last}")
+  expect order_on(tab)[0] == last and tab.texts(css(".standing"))[0] == "Rushed"
+  tab.click("Rush {last}")
+  expect order_on(tab) == before
+  tab.click("Rush {last}")
+  play_for(tab, 30)
+  expect tab.texts(css(".bay[data-drive='1'] .name")) == [last]
+}
+
+test "a rush doesn't get a newer request past those that are over the limit" {
+  tab = open_paused()
+  tab.type("Waiting limit", "5")
+  for number in 1..=4 { tab.click("Drive {number} enabled") }
+  play_for(tab, 900)
+  before = order_on(tab)
+  tab.click("Rush {before[before.size - 1]}")
+  expect order_on(tab)[0] == before[0] and tab.texts(css(".standing"))[0] == "Past the limit"
+}
+
+test "a high priority moves an experiment's cartridges to the front" {
+  tab = open_paused()
+  count = order_on(tab).count(name => name.starts_with("CA"))
+  expect count > 0 and not order_on(tab)[0].starts_with("CA")
+  tab.click("Calypso: High")
+  expect order_on(tab)[..count].all(name => name.starts_with("CA"))
+  expect tab.count(css(".standing", text: "High priority")) == count
+}
