@@ -71,11 +71,14 @@ html, body { background: #0d1018; }
 /* A cartridge's label, where it's named in a table or a list. */
 .tag { padding: 0.1rem 0.4rem; border: 0; border-radius: 4px; background: var(--tint); color: #14181f; font: 700 0.8rem var(--font-mono); }
 
-.load-order { max-height: 27rem; border: 0; }
+.load-order { max-height: 100%; border: 0; }
 .load-order td { padding-block: 0.25rem; }
 .load-order td:last-child { padding-inline-end: 0.85rem; }
 
-.papers { overflow: hidden; }
+/* The papers scroll inside a fixed height, so that the page doesn't jump as the queue changes. */
+.papers { display: grid; grid-template-rows: auto minmax(0, 1fr); min-height: 26rem; overflow: hidden; contain: size; }
+.papers [role="tablist"] { margin: 0; padding-inline: 0.85rem; }
+.papers [role="tabpanel"] { margin: 0; padding: 0; overflow: auto; }
 
 .floor { display: grid; grid-template-columns: minmax(0, 58fr) minmax(0, 46fr) minmax(0, 19fr); gap: 0.75rem; }
 .desk { display: grid; grid-template-columns: minmax(0, 1fr) 22rem; gap: 0.75rem; }

@@ -1,11 +1,19 @@
+import widgets/tabs
 import widgets/tooltips
 import ./buffer_tank { BufferTank }
 import ./controls { Controls }
+import ./decisions { Decisions }
 import ./drive_bank { DriveBank }
 import ./figures { Figures }
 import ./hall { Hall }
 import ./load_order { LoadOrder }
+import ./timeline { Timeline }
 import ./top_bar { TopBar }
+
+table Paper  | title: Str {
+  load_order | "Load order"
+  decisions  | "Decisions"
+}
 
 view Page() {
   <main class="console dark">
@@ -17,9 +25,32 @@ view Page() {
       <BufferTank/>
     </div>
     <div class="desk">
-      <section class="panel papers"><LoadOrder/></section>
+      <Papers/>
       <Controls/>
     </div>
+    <Timeline/>
     <tooltips.Tooltips/>
   </main>
+}
+
+view Papers() {
+  var open = Paper.load_order
+
+  <section class="panel papers">
+    <tabs.Tabs
+      id="papers"
+      aria-label="The console’s plans"
+      items={Paper.all}
+      selected={@open}
+      on.select={@open = value}
+    >
+      view label(paper) { {paper.title} }
+    </tabs.Tabs>
+    <tabs.Panel id="papers">
+      match @open {
+        :load_order => <LoadOrder/>
+        :decisions => <Decisions/>
+      }
+    </tabs.Panel>
+  </section>
 }

@@ -1,0 +1,32 @@
+import test_tabs { css }
+import ./pages { open_paused, play_for }
+
+with test_tabs
+
+test "the log gives the reason for each decision, with the newest first" {
+  tab = open_paused()
+  first = tab.texts(css(".load-order .tag"))[0]
+  requests = tab.texts(css(".load-order .requests"))[0]
+  tab.click("Decisions")
+  expect tab.is_visible("Nothing has been loaded yet.")
+  play_for(tab, 5)
+  tab.click("Drive 1 enabled")
+  play_for(tab, 45)
+  lines = tab.texts(css(".decisions span")).reversed()
+  expect lines[..3] == [
+    "You disabled Drive 1.",
+    "Turned back with {first}, because Drive 1 was disabled.",
+    "Loaded {first} into Drive 2 for {requests} requests.",
+  ]
+  expect tab.texts(css(".decisions time")).last() == "08:00:05"
+}
+
+test "the log says when a drive switches to writing" {
+  tab = open_paused()
+  tab.click("Decisions")
+  play_for(tab, 60)
+  tab.type("Start writing at", "20")
+  play_for(tab, 300)
+  expect tab.has_text(css(".decisions"), "because the buffer needs a writer.")
+  expect tab.has_text(css(".decisions"), "to write new data.")
+}
