@@ -203,7 +203,7 @@ pub fn Plant.activity(self, id: DriveId) -> Activity {
     :winding(_, _) | :rewinding => :winding
     :threading(_) | :unthreading(_) | :ejected => :changing
     :empty if not @drives[id].is_enabled => :off
-    :empty if @robot.is_loading(id) => :changing
+    :empty if @robot.is_serving(id) => :changing
     :empty | :ready => :idle
   }
 }

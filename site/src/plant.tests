@@ -47,7 +47,7 @@ test "one request takes two trips, a threading, a wind and a read" {
   expect plant.logbook.seconds_of(:reading) == asked.file.size
   expect plant.logbook.seconds_of(:winding)
     == asked.file.start.ceil_div(15) + asked.file.end().ceil_div(15)
-  expect plant.logbook.seconds_of(:changing) == 5 + 5 + 20 + 20 + 3
+  expect plant.logbook.seconds_of(:changing) == 5 + 5 + 20 + 20 + 3 + 5
   expect plant.queue.requests.is_empty() and plant.library == Library()
 }
 

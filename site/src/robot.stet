@@ -52,3 +52,8 @@ pub fn Robot.load(self) -> Load? {
 }
 
 pub fn Robot.is_loading(self, drive: DriveId) -> Bool { @load()?.drive == drive }
+
+// Whether the robot is bringing the drive a cartridge, or taking its last one home.
+pub fn Robot.is_serving(self, drive: DriveId) -> Bool {
+  @is_loading(drive) or (@errand is :shelving(_) and @from == :drive(drive) and @to is :slot(_))
+}

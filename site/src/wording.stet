@@ -57,6 +57,7 @@ pub fn drive_status(plant: Plant, id: DriveId) -> Text {
   match drive.phase {
     :empty if not drive.is_enabled => "Switched off"
     :empty if plant.robot.is_loading(id) => "The robot is bringing a cartridge"
+    :empty if plant.robot.is_serving(id) => "The robot is putting its cartridge away"
     :empty => "Empty"
     :threading(_) => "Threading {cartridge}"
     :ready => "{cartridge} is ready"
