@@ -72,8 +72,11 @@ html, body { background: #0d1018; }
 .tag { padding: 0.1rem 0.4rem; border: 0; border-radius: 4px; background: var(--tint); color: #14181f; font: 700 0.8rem var(--font-mono); }
 
 .load-order { max-height: 100%; border: 0; }
-.load-order td { padding-block: 0.25rem; }
+.load-order td, .files td { padding-block: 0.25rem; }
 .load-order td:last-child { padding-inline-end: 0.85rem; }
+
+dialog.inspector { width: min(32rem, 100vw); max-width: none; }
+dialog.inspector::backdrop { background: rgb(0 0 0 / 0.2); backdrop-filter: none; }
 
 /* The papers scroll inside a fixed height, so that the page doesn't jump as the queue changes. */
 .papers { display: grid; grid-template-rows: auto minmax(0, 1fr); min-height: 26rem; overflow: hidden; contain: size; }

@@ -1,4 +1,5 @@
 import widgets/tabs
+import widgets/toasts
 import widgets/tooltips
 import ./buffer_tank { BufferTank }
 import ./controls { Controls }
@@ -6,7 +7,9 @@ import ./decisions { Decisions }
 import ./drive_bank { DriveBank }
 import ./figures { Figures }
 import ./hall { Hall }
+import ./inspector { Inspector }
 import ./load_order { LoadOrder }
+import ./station
 import ./timeline { Timeline }
 import ./top_bar { TopBar }
 
@@ -29,6 +32,8 @@ view Page() {
       <Controls/>
     </div>
     <Timeline/>
+    if station.inspected is some(cartridge) { <Inspector cartridge={cartridge}/> }
+    <toasts.ToastList/>
     <tooltips.Tooltips/>
   </main>
 }

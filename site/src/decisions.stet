@@ -18,6 +18,7 @@ fn sentence(event: Event) -> Text {
     :switched(id, true) => "You enabled {drive_name(id)}."
     :switched(id, false) => "You disabled {drive_name(id)}."
     :began_losing_data => "The buffer is full, and new data is being lost."
+    :answered_operator(file, waited) => wording.delivery(file, waited)
   }
 }
 
@@ -31,6 +32,7 @@ table Tone | color: Literal {
 fn tone(event: Event) -> Tone {
   match event {
     :loaded(load) => if load.purpose == :writing { :writing } else { :plain }
+    :answered_operator(_, _) => :plain
     :gave_way(_, _) => :writing
     :turned_back(_, _) | :switched(_, _) => :notice
     :began_losing_data => :alarm

@@ -113,6 +113,11 @@ view Shell(cartridge: Cartridge) {
     class="cartridge {tint(cartridge)}"
     class.lit={@waiting > 0 or @used > 0}
     class.overdue={@is_overdue}
+    role="button"
+    tabindex="0"
+    aria-label="Cartridge {label(cartridge)}"
+    on.click={station.inspect(cartridge)}
+    on.keydown.enter.prevent={station.inspect(cartridge)}
   >
     <path class="case" d="M-19 -16q0 -4 4 -4h30q4 0 4 4v32q0 4 -4 4h-27l-7 -7z"/>
     <rect class="sticker" x="-15" y="-7" width="30" height="14" rx="2"/>

@@ -69,7 +69,7 @@ pub view LoadOrder() {
     view cell(line, field) {
       match field {
         "place" => "{line.place}"
-        "cartridge" => <span class="tag {tint(line.cartridge)}">{label(line.cartridge)}</span>
+        "cartridge" => <CartridgeButton cartridge={line.cartridge}/>
         "tape" => <div class="tape {tint(line.cartridge)}">
           <TapeStrip cartridge={line.cartridge}/>
         </div>
@@ -80,6 +80,16 @@ pub view LoadOrder() {
       }
     }
   </data_table.Table>
+}
+
+view CartridgeButton(cartridge: Cartridge) {
+  <button
+    class="plain tag {tint(cartridge)}"
+    aria-label="Look at {label(cartridge)}"
+    on.click={station.inspect(cartridge)}
+  >
+    {label(cartridge)}
+  </button>
 }
 
 view Status(line: Line) {

@@ -1,5 +1,5 @@
 // What has happened so far: how each drive spent its time, who waited, and what was decided.
-import ./catalog { Cartridge, DriveId, drive_count }
+import ./catalog { Cartridge, DriveId, TapeFile, drive_count }
 import ./robot { Load }
 
 pub table Activity | title: Str {
@@ -21,6 +21,7 @@ pub type Event =
   | gave_way(DriveId, Cartridge)
   | switched(DriveId, is_enabled: Bool)
   | began_losing_data
+  | answered_operator(TapeFile, waited: Int)
 
 pub type Refusal = drive_disabled | older_request
 

@@ -7,7 +7,7 @@ import ./drive { Drive, threading_seconds }
 import ./library { Library }
 import ./logbook { Activity, Logbook, Refusal, Waits }
 import ./policy { Policy }
-import ./queue { Queue, Request, Situation, is_fair_load }
+import ./queue { Queue, Request, Situation, is_fair_load, operator_name }
 import ./robot { Load, Robot }
 
 // Something that the operator or the outside world does to the plant.
@@ -184,7 +184,12 @@ fn Plant.assign(edit self, id: DriveId) {
 }
 
 fn Plant.deliver(edit self, id: DriveId, file: TapeFile) {
-  for request in @queue.deliver(file) { @logbook.waits.add(@now + 1 - request.asked_at) }
+  for request in @queue.deliver(file) {
+    waited = @now + 1 - request.asked_at
+    @logbook.waits.add(waited)
+    if request.physicist == operator_name { @logbook.note(@now, :answered_operator(file, waited)) }
+  }
+
   @drives[id].phase = :ready
 }
 

@@ -2,6 +2,9 @@
 // Times are seconds since the shift began.
 import ./catalog { Cartridge, TapeFile }
 
+// Requests that the operator makes go under this name.
+pub const operator_name = "you"
+
 pub data Request { file: TapeFile, physicist: Text, asked_at: Int, is_rushed: Bool = false }
 
 pub type Queue { pub readonly requests: List<Request> }

@@ -72,6 +72,10 @@ pub fn drive_status(plant: Plant, id: DriveId) -> Text {
   }
 }
 
+pub fn delivery(file: TapeFile, waited: Int) -> Text {
+  "Your file {file.name()} arrived after {wait(waited)}."
+}
+
 pub fn run_name(run: Run) -> Text { "Run {run.id + 1}" }
 
 fn readers(plant: Plant, file: TapeFile) -> Text {

@@ -1,0 +1,59 @@
+import test_tabs { css }
+import ./pages { open_paused, play_for, untouched_shift }
+
+with test_tabs
+
+test "a cartridge shows who wants its files, and where it is" {
+  tab = open_paused()
+  name = tab.texts(css(".load-order .tag"))[0]
+  tab.click("Look at {name}")
+  expect tab.has_text(css(".whereabouts"), "in its slot")
+  requests = untouched_shift(tab).plant.queue.requests
+    .filter(request => label(request.file.cartridge) == name)
+  shown = tab.texts(css(".readers"))
+  expect shown.size == files_on(requests[0].file.cartridge).size
+  for request in requests {
+    expect shown[request.file.number - 1].contains(request.physicist)
+  }
+
+  expect shown.count(names => not names.is_empty())
+    == Set.of(requests.map(request => request.file)).size
+  tab.press("escape")
+  play_for(tab, 30)
+  tab.press_in("Cartridge {name}", "enter")
+  expect tab.has_text(css(".whereabouts"), "in Drive 1")
+}
+
+test "the operator can ask for a file once, and is told when it arrives" {
+  tab = open_paused()
+  tab.click("Cartridge CA2")
+  tab.click("Request CA2/01")
+  expect tab.is_disabled("Request CA2/01") and tab.texts(css(".readers"))[0] == "you"
+  tab.click("Close")
+  tab.click("Rush CA2")
+  play_for(tab, 25)
+  expect tab.count(css(".toast")) == 0
+  play_for(tab, 80)
+
+  // The robot makes two trips of eleven seconds, and the file is at the start of the tape.
+  took = wording.wait(11 + 11 + 20 + files_on(17)[0].size)
+  expect tab.has_text(css(".toast"), "Your file CA2/01 arrived after {took}.")
+}
+
+test "a cartridge for new data says how much is on it" {
+  tab = open_paused()
+  tab.click("Cartridge N01")
+  expect tab.texts(css(".contents li")) == ["0 whole runs, in 0 GB", "1,200 GB still blank"]
+  tab.click("Close")
+  play_for(tab, 500)
+  used = untouched_shift(tab).plant.buffer.used(32)
+  tab.click("Cartridge N01")
+
+  // The runs that the last shift left are 45 GB each.
+  expect 90 < used < 450 and used % 45 > 0
+  expect tab.texts(css(".contents li")) == [
+    "{used / 45} whole runs, in {used / 45 * 45} GB",
+    "{used % 45} GB of copies that aren’t complete",
+    "{(1200 - used).with_commas()} GB still blank",
+  ]
+}
