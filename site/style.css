@@ -78,6 +78,9 @@ html, body { background: #0d1018; }
 dialog.inspector { width: min(32rem, 100vw); max-width: none; }
 dialog.inspector::backdrop { background: rgb(0 0 0 / 0.2); backdrop-filter: none; }
 
+dialog.report { width: min(62rem, 100vw - 1.5rem); max-width: none; }
+.tries { max-height: 50vh; }
+
 /* The papers scroll inside a fixed height, so that the page doesn't jump as the queue changes. */
 .papers { display: grid; grid-template-rows: auto minmax(0, 1fr); min-height: 26rem; overflow: hidden; contain: size; }
 .papers [role="tablist"] { margin: 0; padding-inline: 0.85rem; }

@@ -9,6 +9,7 @@ import ./figures { Figures }
 import ./hall { Hall }
 import ./inspector { Inspector }
 import ./load_order { LoadOrder }
+import ./report { Report }
 import ./station
 import ./timeline { Timeline }
 import ./top_bar { TopBar }
@@ -33,6 +34,9 @@ view Page() {
     </div>
     <Timeline/>
     if station.inspected is some(cartridge) { <Inspector cartridge={cartridge}/> }
+    if station.shows_report and station.outcomes.last() is some(latest) {
+      <Report latest={latest}/>
+    }
     <toasts.ToastList/>
     <tooltips.Tooltips/>
   </main>

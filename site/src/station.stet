@@ -1,9 +1,11 @@
 // The page's state: the shift that's being played, and the clock that drives it.
 import widgets/toasts
 import ./catalog { Cartridge, TapeFile }
+import ./outcome { Outcome }
 import ./plant { Input }
 import ./policy { Policy }
 import ./queue { Request, operator_name }
+import ./scenario { Scenario, shift_seconds }
 import ./shift { Shift }
 import ./wording
 
@@ -18,6 +20,9 @@ var is_paused = false
 pub var fraction = 0.0
 
 pub var inspected: Cartridge? = none
+
+pub var outcomes = List<Outcome>()
+pub var shows_report = false
 
 pub live is_running = not @is_paused and not @shift.is_over()
 
@@ -39,6 +44,7 @@ task keep_time {
 }
 
 fn advance(seconds: Int) {
+  if @shift.is_over() { return }
   seen = @shift.plant.logbook.entries.size
   @shift.advance(seconds)
   for entry in @shift.plant.logbook.entries[seen..] {
@@ -46,7 +52,32 @@ fn advance(seconds: Int) {
       toasts.show(wording.delivery(file, waited), kind: :success)
     }
   }
+
+  if @shift.is_over() {
+    @outcomes.push(outcome.of(@shift))
+    @inspected = none
+    @shows_report = true
+  }
 }
+
+pub fn skip_to_end() { advance(shift_seconds) }
+
+// The operator's orders carry over to the new shift, and every drive starts enabled.
+pub fn start(scenario: Scenario) {
+  // Starting from a finished shift is a wish to see one run, however that one was left.
+  if @shift.is_over() { @is_paused = false }
+  @shift = Shift(scenario, @shift.plant.policy)
+  @fraction = 0.0
+  @shows_report = false
+}
+
+pub fn try_again() {
+  start(@shift.scenario)
+  @is_paused = true
+  toasts.show("Change your orders, and then press Play.")
+}
+
+pub fn show_report(is_shown: Bool) { @shows_report = is_shown }
 
 pub fn toggle_pause() { @is_paused = not @is_paused }
 

@@ -4,3 +4,5 @@ hgroup p { margin: 0; color: var(--muted-foreground); font-size: 0.82rem; }
 .transport { display: flex; flex-wrap: wrap; align-items: center; gap: 0.5rem; }
 .clock { margin-inline-end: 0.3rem; font: 700 1.3rem var(--font-mono); }
 .play { min-width: 5.8rem; }
+.shift-controls { display: flex; align-items: center; gap: 0.15rem; }
+select { width: auto; }

@@ -1,0 +1,106 @@
+// The report at the end of a shift, which sets it beside earlier tries at the same scenario.
+import fields
+import extra/data_table
+import widgets/dialog
+import ./outcome { Outcome, Score }
+import ./policy { Policy }
+import ./station
+import ./wording
+
+data Row { name: Text, orders: Text, score: Score }
+Row is fields.Fields
+
+fn rows(outcomes: [Outcome], latest: Outcome) -> List<Row> {
+  var found = List<Row>()
+  for at, tried in outcomes.filter(tried => tried.scenario == latest.scenario) {
+    found.insert(0, Row { name: "Try {at + 1}", orders: orders(tried.policy), score: tried.ours })
+  }
+
+  found.insert(1, Row {
+    name: "First come",
+    orders: "the same shift, in arrival order",
+    score: latest.rival,
+  })
+
+  found
+}
+
+fn orders(policy: Policy) -> Text {
+  has_priorities = policy.priorities.any(priority => priority != :normal)
+  reading = match policy.order {
+    :arrival => "first come"
+    :grouped => "batch {policy.smallest_batch}{if has_priorities { ", priorities" } else { "" }}"
+  }
+
+  "{reading}, limit {policy.limit_minutes} min, write at {policy.write_mark}%"
+}
+
+fn verdict(latest: Outcome) -> Text {
+  saved = (latest.rival.average_wait else 0) - (latest.ours.average_wait else 0)
+  readers = if saved == 0 {
+    "Readers waited just as long as"
+  } else {
+    "On average, readers waited {wording.wait(saved.abs())} {if saved > 0 { "less" } else { "more" }} than"
+  }
+
+  new_data = if latest.ours.lost == 0 {
+    "No new data was lost."
+  } else {
+    "The buffer overflowed, and {wording.gigabytes(latest.ours.lost)} of new data was lost."
+  }
+
+  "{readers} they would have with first come, first served. {new_data}"
+}
+
+pub view Report(latest: Outcome) {
+  <dialog.Dialog class="report" aria-label="Shift report" on.close={station.show_report(false)}>
+    <div class="stack">
+      <hgroup>
+        <p>"{latest.scenario.title}: the shift is over"</p>
+        <h2>
+          if latest.ours.moving is some(share) {
+            "The drives moved data for {share}% of their busy time"
+          } else {
+            "The drives never got to work"
+          }
+        </h2>
+      </hgroup>
+      <p class="verdict">{verdict(latest)}</p>
+      <Tries latest={latest}/>
+      <p class="muted">
+        "Every try gets the same requests and the same beam, so any difference is your doing."
+      </p>
+      <footer class="row">
+        <button class="end" on.click={station.show_report(false)}>"Look around"</button>
+        <button class="primary" on.click={station.try_again()}>"Try other orders"</button>
+      </footer>
+    </div>
+  </dialog.Dialog>
+}
+
+view Tries(latest: Outcome) {
+  live columns = [
+    data_table.column("name", "Shift", sortable: false),
+    data_table.column("score.moving", "Moving data"),
+    data_table.column("score.average_wait", "Average wait"),
+    data_table.column("score.longest_wait", "Longest wait"),
+    data_table.column("score.loads", "Loads"),
+    data_table.column("score.unanswered", "Still waiting"),
+    data_table.column("score.lost", "Data lost"),
+  ]
+  live table = data_table.table(rows(station.outcomes, latest), row => row.name, @columns)
+
+  <data_table.Table table={@table} label="Results" class="tries">
+    view cell(row, field) {
+      match field {
+        "name" => <div><b>{row.name}</b><small>{row.orders}</small></div>
+        "score.moving" => "{wording.percent(row.score.moving)}"
+        "score.average_wait" => "{wording.wait(row.score.average_wait)}"
+        "score.longest_wait" => "{wording.wait(row.score.longest_wait)}"
+        "score.lost" => "{wording.gigabytes(row.score.lost)}"
+        else => "{@table.cell_text(row, field)}"
+      }
+    }
+  </data_table.Table>
+  if @table.page_count > 1 { <data_table.Footer table={@table}/> }
+}
