@@ -78,6 +78,7 @@ html, body { background: #0d1018; }
 dialog.inspector { width: min(32rem, 100vw); max-width: none; }
 dialog.inspector::backdrop { background: rgb(0 0 0 / 0.2); backdrop-filter: none; }
 
+dialog.help { width: min(42rem, 100vw - 1.5rem); max-width: none; }
 dialog.report { width: min(62rem, 100vw - 1.5rem); max-width: none; }
 .tries { max-height: 50vh; }
 

@@ -7,6 +7,7 @@ import ./decisions { Decisions }
 import ./drive_bank { DriveBank }
 import ./figures { Figures }
 import ./hall { Hall }
+import ./help { Help }
 import ./inspector { Inspector }
 import ./load_order { LoadOrder }
 import ./report { Report }
@@ -20,7 +21,7 @@ table Paper  | title: Str {
 }
 
 view Page() {
-  <main class="console dark">
+  <main class="console dark" on.keydown={help.press(event)}>
     <TopBar/>
     <Figures/>
     <div class="floor">
@@ -37,6 +38,7 @@ view Page() {
     if station.shows_report and station.outcomes.last() is some(latest) {
       <Report latest={latest}/>
     }
+    <Help/>
     <toasts.ToastList/>
     <tooltips.Tooltips/>
   </main>

@@ -83,6 +83,11 @@ pub fn toggle_pause() { @is_paused = not @is_paused }
 
 pub fn set_speed(chosen: Int) { @speed = chosen }
 
+pub fn change_speed(steps: Int) {
+  at = speeds.find(@speed) else panic("the speed is one of those on offer")
+  @speed = speeds[(at + steps).clamp(0, speeds.size - 1)]
+}
+
 pub fn give(input: Input) {
   if not @shift.is_over() { @shift.apply(input) }
 }

@@ -1,6 +1,7 @@
 // The page's title, and the controls for the shift and its clock.
 import icons { Icon }
 import widgets/toasts
+import ./help
 import ./scenario { Scenario }
 import ./station
 import ./wording
@@ -22,6 +23,14 @@ pub view TopBar() {
         }
       </div>
       <ShiftControls/>
+      <button
+        class="ghost icon"
+        aria-label="How it works"
+        data-tip="How it works"
+        on.click={help.open()}
+      >
+        <Icon name={icons.circle_question_mark}/>
+      </button>
     </div>
   </header>
 }

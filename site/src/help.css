@@ -1,0 +1,3 @@
+h2, h3, p, ul { margin: 0; }
+h3 { font-size: 1rem; }
+p, ul { font-size: 0.92rem; }

@@ -1,0 +1,86 @@
+// The keyboard shortcuts, and the dialog that explains the console.
+import widgets/dialog
+import widgets/shortcuts { Command }
+import ./catalog { DriveId, drive_count, tape_length }
+import ./drive { threading_seconds, winding_speed }
+import ./station
+import ./wording
+
+type Shortcut = toggle_pause | change_speed(steps: Int) | toggle_drive(DriveId) | explain
+
+const clock_commands: List<Command<Shortcut>> = [
+  Command { id: :toggle_pause, label: "Play or pause", keys: "p" },
+  Command { id: :change_speed(1), label: "Faster", keys: "f" },
+  Command { id: :change_speed(-1), label: "Slower", keys: "s" },
+  Command { id: :explain, label: "How it works", keys: "?" },
+]
+
+live commands = clock_commands + List.filled_by(drive_count, drive_command)
+
+var listener = shortcuts.Listener()
+var is_open = false
+
+fn drive_command(id: Int) -> Command<Shortcut> {
+  Command {
+    id: :toggle_drive(id),
+    label: "Disable or enable {wording.drive_name(id)}",
+    keys: "{id + 1}",
+  }
+}
+
+pub fn open() { @is_open = true }
+
+pub fn press(key: KeyEvent) {
+  if key.repeat { return }
+  shortcut = @listener.press(key, @commands) else return
+  match shortcut {
+    :toggle_pause => station.toggle_pause()
+    :change_speed(steps) => station.change_speed(steps)
+    :toggle_drive(id) =>
+      station.give(:set_enabled(id, not station.shift.plant.drives[id].is_enabled))
+    :explain => open()
+  }
+}
+
+pub view Help() {
+  if @is_open {
+    <dialog.Dialog class="help" aria-label="How it works" on.close={@is_open = false}>
+      <div class="stack">
+        <header class="row">
+          <h2>"How it works"</h2>
+          <button class="small end" on.click={@is_open = false}>"Close"</button>
+        </header>
+        <Explanation/>
+        <h3>"Keys"</h3>
+        <shortcuts.Sheet commands={@commands}/>
+      </div>
+    </dialog.Dialog>
+  }
+}
+
+view Explanation() {
+  <p>
+    "Reading a file takes under a minute. Getting to it takes longer: the robot fetches the cartridge, the drive threads it for {threading_seconds} seconds and winds for up to {tape_length / winding_speed}, and afterward it all has to be undone. "
+    "So the console groups requests by cartridge, and reads each group in order along the tape."
+  </p>
+  <p>
+    "The badge on a cartridge counts the requests for it, and turns red when one is past the waiting limit. Click a cartridge to ask for a file yourself. "
+    "The figures marked “First come” are from a second library, which gets the same work and reads it strictly in turn."
+  </p>
+  <h3>"Whatever you do"</h3>
+  <ul>
+    <li>"A cartridge is in exactly one slot, drive or gripper."</li>
+    <li>"New data leaves the buffer only after it’s fully on tape."</li>
+    <li>"Once a request is past the limit, no newer one gets a cartridge loaded ahead of it."</li>
+  </ul>
+  <h3>"Things to try"</h3>
+  <ul>
+    <li>
+      "Raise the smallest batch, skip to the end, and see what the saved loads cost the readers."
+    </li>
+    <li>
+      "Disable a drive while it’s writing. The run stays in the buffer, and is written again."
+    </li>
+    <li>"Choose “Record beam”, and find how late you dare to start writing."</li>
+  </ul>
+}
