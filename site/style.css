@@ -31,7 +31,7 @@ html, body { background: #0d1018; }
 /* A tint says whose data something is, and `--doing` says what a drive is up to. */
 .tint-argus { --tint: #6ea8ff; }
 .tint-boreas { --tint: #b896ff; }
-.tint-calypso { --tint: #f291c4; }
+.tint-calypso { --tint: #f7b2de; }
 .tint-delphi { --tint: #e8cd6d; }
 .tint-new { --tint: var(--writing); }
 .doing-reading { --doing: var(--reading); }
@@ -83,8 +83,9 @@ dialog.report { width: min(62rem, 100vw - 1.5rem); max-width: none; }
 .tries { max-height: 50vh; }
 
 /* The papers scroll inside a fixed height, so that the page doesn't jump as the queue changes. */
-.papers { display: grid; grid-template-rows: auto minmax(0, 1fr); min-height: 26rem; overflow: hidden; contain: size; }
+.papers { position: relative; display: grid; grid-template-rows: auto minmax(0, 1fr); min-height: 26rem; overflow: hidden; contain: size; }
 .papers [role="tablist"] { margin: 0; padding-inline: 0.85rem; }
+.papers .hint { position: absolute; top: 0.5rem; right: 0.85rem; margin: 0; color: var(--muted-foreground); font-size: 0.8rem; }
 .papers [role="tabpanel"] { margin: 0; padding: 0; overflow: auto; }
 
 .floor { display: grid; grid-template-columns: minmax(0, 58fr) minmax(0, 46fr) minmax(0, 19fr); gap: 0.75rem; }

@@ -57,6 +57,9 @@ view Papers() {
     >
       view label(paper) { {paper.title} }
     </tabs.Tabs>
+    <p class="hint wide-only">
+      "Click any cartridge to look inside, or to ask for a file yourself."
+    </p>
     <tabs.Panel id="papers">
       match @open {
         :load_order => <LoadOrder/>

@@ -95,7 +95,7 @@ view Gantry() {
     <rect class="truck" x="-44" y={height - 9.5} width="28" height="9" rx="3"/>
     <g class="gripper" transform="translate(0 {@at.y})">
       if station.shift.plant.library.gripper is some(held) { <Shell cartridge={held}/> }
-      <path class="fingers" d="M14 -21V-25H-20Q-25 -25 -25 -20V20Q-25 25 -20 25H14V21"/>
+      <path class="fingers" d="M0 -22V-25H-20Q-25 -25 -25 -20V20Q-25 25 -20 25H0V22"/>
       <rect class="truck" x="-38" y="-15" width="15" height="30" rx="4"/>
       <circle class="eye" cx="-30.5" r="3"/>
     </g>

@@ -60,7 +60,7 @@ pub view Help() {
 
 view Explanation() {
   <p>
-    "Reading a file takes under a minute. Getting to it takes longer: the robot fetches the cartridge, the drive threads it for {threading_seconds} seconds and winds for up to {tape_length / winding_speed}, and afterward it all has to be undone. "
+    "Reading a file takes a minute at most. Getting to it takes longer: the robot fetches the cartridge, the drive threads it for {threading_seconds} seconds and winds for up to {tape_length / winding_speed}, and afterward it all has to be undone. "
     "So the console groups requests by cartridge, and reads each group in order along the tape."
   </p>
   <p>

@@ -16,13 +16,14 @@ pub data Score {
 
 pub Score is fields.Fields
 
-// The policy is the one that the shift ended with.
-pub data Outcome { scenario: Scenario, policy: Policy, ours: Score, rival: Score }
+// The policy is the one that the shift ended with, and `seconds_off` adds up all the drives.
+pub data Outcome { scenario: Scenario, policy: Policy, seconds_off: Int, ours: Score, rival: Score }
 
 pub fn of(shift: Shift) -> Outcome {
   Outcome {
     scenario: shift.scenario,
     policy: shift.plant.policy,
+    seconds_off: shift.plant.logbook.seconds_of(:off),
     ours: score(shift.plant),
     rival: score(shift.rival),
   }

@@ -3,7 +3,6 @@ import fields
 import extra/data_table
 import widgets/dialog
 import ./outcome { Outcome, Score }
-import ./policy { Policy }
 import ./station
 import ./wording
 
@@ -13,7 +12,7 @@ Row is fields.Fields
 fn rows(outcomes: [Outcome], latest: Outcome) -> List<Row> {
   var found = List<Row>()
   for at, tried in outcomes.filter(tried => tried.scenario == latest.scenario) {
-    found.insert(0, Row { name: "Try {at + 1}", orders: orders(tried.policy), score: tried.ours })
+    found.insert(0, Row { name: "Try {at + 1}", orders: orders(tried), score: tried.ours })
   }
 
   found.insert(1, Row {
@@ -25,14 +24,21 @@ fn rows(outcomes: [Outcome], latest: Outcome) -> List<Row> {
   found
 }
 
-fn orders(policy: Policy) -> Text {
+fn orders(tried: Outcome) -> Text {
+  policy = tried.policy
   has_priorities = policy.priorities.any(priority => priority != :normal)
   reading = match policy.order {
     :arrival => "first come"
     :grouped => "batch {policy.smallest_batch}{if has_priorities { ", priorities" } else { "" }}"
   }
 
-  "{reading}, limit {policy.limit_minutes} min, write at {policy.write_mark}%"
+  outage = if tried.seconds_off > 0 {
+    ", drives off {tried.seconds_off.ceil_div(60)} min"
+  } else {
+    ""
+  }
+
+  "{reading}, limit {policy.limit_minutes} min, write at {policy.write_mark}%{outage}"
 }
 
 fn verdict(latest: Outcome) -> Text {

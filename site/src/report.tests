@@ -54,7 +54,8 @@ test "another try starts paused with the same orders, and is compared with the f
   tab.click("First come")
   tab.click("Skip to the end")
   expect tab.texts(css(".tries b")) == ["Try 2", "First come", "Try 1"]
-  expect tab.texts(css(".tries small"))[2] == "batch 4, limit 20 min, write at 40%"
+  expect tab.texts(css(".tries small"))[2]
+    == "batch 4, limit 20 min, write at 40%, drives off 180 min"
   expect tab.has_text(css(".verdict"), "just as long")
 }
 

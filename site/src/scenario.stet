@@ -11,7 +11,7 @@ pub const shift_seconds = 3 * 3600
 pub table Scenario | title: Str        | visits_an_hour: Int | beam_rate: Int | summary: Str {
   ordinary         | "Ordinary day"    | 26                  | 48             | "A steady beam, and a steady line of readers."
   conference       | "Conference rush" | 42                  | 36             | "Everyone needs one more plot by tonight."
-  record           | "Record beam"     | 17                  | 130            | "The accelerator outruns two drives."
+  record           | "Record beam"     | 17                  | 125            | "The accelerator outruns two drives."
 }
 
 const physicists: List<Text> = [
