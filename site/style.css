@@ -22,7 +22,7 @@
   --popover: light-dark(white, #1b2130);
   --muted: light-dark(#f4f5f7, #232a3a);
   --secondary: light-dark(#f4f5f7, #232a3a);
-  --accent: light-dark(#f4f5f7, #2a3246);
+  --accent: light-dark(#f4f5f7, #262e40);
   --border: light-dark(#e2e4e9, #272f41);
 }
 
@@ -71,27 +71,44 @@ html, body { background: #0d1018; }
 /* A cartridge's label, where it's named in a table or a list. */
 .tag { padding: 0.1rem 0.4rem; border: 0; border-radius: 4px; background: var(--tint); color: #14181f; font: 700 0.8rem var(--font-mono); }
 
-.load-order { max-height: 100%; border: 0; }
+.load-order { max-height: 100%; margin: 0; padding: 0; border: 0; }
 .load-order td, .files td { padding-block: 0.25rem; }
+.load-order tr > :first-child { padding-inline-start: 0.85rem; }
 .load-order td:last-child { padding-inline-end: 0.85rem; }
+
+/* A narrow table drops its tapes, and then its turns and counts, so that Rush stays in reach. */
+@container (max-width: 52rem) {
+  .load-order tr > :nth-child(3) { display: none; }
+}
+
+@container (max-width: 42rem) {
+  .load-order tr > :is(:nth-child(1), :nth-child(4)) { display: none; }
+  .load-order tr > * { padding-inline: 0.2rem; font-size: 0.8rem; }
+  .load-order td:last-child { padding-inline-end: 0.3rem; }
+}
 
 dialog.inspector { width: min(32rem, 100vw); max-width: none; }
 dialog.inspector::backdrop { background: rgb(0 0 0 / 0.2); backdrop-filter: none; }
 
 dialog.help { width: min(42rem, 100vw - 1.5rem); max-width: none; }
 dialog.report { width: min(62rem, 100vw - 1.5rem); max-width: none; }
-.tries { max-height: 50vh; }
 
 /* The papers scroll inside a fixed height, so that the page doesn't jump as the queue changes. */
 .papers { position: relative; display: grid; grid-template-rows: auto minmax(0, 1fr); min-height: 26rem; overflow: hidden; contain: size; }
 .papers [role="tablist"] { margin: 0; padding-inline: 0.85rem; }
 .papers .hint { position: absolute; top: 0.5rem; right: 0.85rem; margin: 0; color: var(--muted-foreground); font-size: 0.8rem; }
-.papers [role="tabpanel"] { margin: 0; padding: 0; overflow: auto; }
+.papers [role="tabpanel"] { margin: 0; padding: 0; overflow: auto; container-type: inline-size; }
 
 .floor { display: grid; grid-template-columns: minmax(0, 58fr) minmax(0, 46fr) minmax(0, 19fr); gap: 0.75rem; }
 .desk { display: grid; grid-template-columns: minmax(0, 1fr) 22rem; gap: 0.75rem; }
 
 @media (max-width: 62rem) {
   .console { padding-inline: 0.6rem; }
-  .floor, .desk { grid-template-columns: minmax(0, 1fr); }
+  .floor { grid-template-columns: minmax(0, 1fr) 12rem; }
+  .floor > :first-child { grid-column: 1 / -1; }
+  .desk { grid-template-columns: minmax(0, 1fr); }
+}
+
+@media (max-width: 40rem) {
+  .floor { grid-template-columns: minmax(0, 1fr); }
 }

@@ -31,3 +31,20 @@ test "each cartridge is drawn once, in the place where it is" {
 
   expect times_carried > 0
 }
+
+test "the page fits a phone, a tablet and a laptop" {
+  tab = open_paused()
+  tab.type("Smallest batch", "4")  // This brings up the longest status.
+  for width in [360, 620, 800, 1024, 1220, 1280] {
+    tab.resize(width, 800)
+    expect not tab.overflows_horizontally(css("html"))
+    expect not tab.overflows_horizontally(css(".load-order"))
+  }
+}
+
+test "nothing that someone clicks or types breaks the page" {
+  set_time_limit(120s)
+  tab = open_tab("/")
+  tab.set_frame_rate(4)
+  tab.run_random_steps(80)
+}

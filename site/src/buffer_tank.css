@@ -1,5 +1,5 @@
 .tank { display: grid; grid-template-rows: 1fr auto; }
-svg { display: block; width: 100%; max-width: 19rem; margin: auto; }
+svg { display: block; width: 100%; margin: auto; }
 .fill { border-top: 1px solid var(--line); color: var(--foreground); text-align: center; white-space: nowrap; }
 .losing { border-color: var(--alarm); }
 .losing .fill { color: var(--alarm); font-weight: 600; }
@@ -20,6 +20,10 @@ svg { display: block; width: 100%; max-width: 19rem; margin: auto; }
 .level line { stroke: #8792ad; stroke-dasharray: 3 3; }
 .called line { stroke: white; }
 .called text { fill: var(--writing); font-weight: 700; }
+
+@media (max-width: 40rem) {
+  svg { max-width: 12rem; }
+}
 
 @media (prefers-reduced-motion: no-preference) {
   .layer { transition: translate 0.15s ease-in; }

@@ -8,7 +8,7 @@ import ./wording
 pub view DriveBank() {
   <section class="panel bank" aria-label="Drives">
     for id in 0..drive_count { <DriveCard id={id}/> }
-    <p class="caption">"Each strip is a whole tape, and the white line is the head."</p>
+    <p class="caption">"A strip is a whole tape. The line is its head."</p>
   </section>
 }
 

@@ -9,7 +9,7 @@ text { text-anchor: middle; }
 .lamp { fill: var(--doing); }
 .cable { stroke: var(--doing); stroke-width: 3; }
 
-.case { fill: color-mix(in oklab, var(--tint) 26%, var(--well)); transition: fill 0.3s; }
+.case { fill: color-mix(in oklab, var(--tint) 26%, var(--well)); }
 .cartridge { cursor: pointer; outline: none; }
 .cartridge:is(:hover, :focus-visible) .case { stroke: white; stroke-width: 2.5; }
 .sticker { fill: rgb(0 0 0 / 0.35); }
@@ -26,7 +26,7 @@ text { text-anchor: middle; }
 .overdue .case { stroke: var(--alarm); stroke-width: 2.5; }
 
 .rail { stroke: #39445c; stroke-width: 3; stroke-linecap: round; }
-.robot { pointer-events: none; filter: drop-shadow(2px 3px 3px rgb(0 0 0 / 0.6)); }
+.robot { pointer-events: none; }
 .mast { fill: #aab3c5; opacity: 0.8; }
 .truck { fill: var(--changing); }
 .fingers { fill: none; stroke: var(--changing); stroke-width: 4; stroke-linecap: round; stroke-linejoin: round; }

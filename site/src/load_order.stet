@@ -42,12 +42,12 @@ pub view LoadOrder() {
   // One page has room for every cartridge.
   var query = data_table.Query { page_size: cartridge_count }
   live columns = [
-    data_table.column("place", "#", width: 56),
-    data_table.column("cartridge", "Cartridge", width: 104),
+    data_table.column("place", "Turn"),
+    data_table.column("cartridge", "Cartridge"),
     data_table.column("tape", "Wanted files", has_data: false),
-    data_table.column("requests", "Requests", width: 104),
-    data_table.column("waited", "Longest wait", width: 128),
-    data_table.column("standing", "Status", width: 136),
+    data_table.column("requests", "Requests"),
+    data_table.column("waited", "Longest wait"),
+    data_table.column("standing", "Status"),
     data_table.actions_column("Rush", width: 80),
   ]
   live table = data_table.table(

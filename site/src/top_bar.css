@@ -6,3 +6,12 @@ hgroup p { margin: 0; color: var(--muted-foreground); font-size: 0.82rem; }
 .play { min-width: 5.8rem; }
 .shift-controls { display: flex; align-items: center; gap: 0.15rem; }
 select { width: auto; }
+
+@media (max-width: 40rem) {
+  .transport { gap: 0.5rem 0.3rem; }
+  .clock { margin-inline-end: auto; font-size: 1rem; }
+  .play { min-width: 5.3rem; padding-inline: 0.5rem; }
+  .segmented button { padding-inline: 0.45rem; }
+  .shift-controls { flex: 1 1 15rem; }
+  select { flex: 1; }
+}
