@@ -20,10 +20,14 @@ pub type Phase =
 
 pub data Drive { is_enabled: Bool = true, phase: Phase = :empty, head: Int = 0 }
 
-pub fn Drive.is_leaving(self) -> Bool { @phase is :rewinding | :unthreading(_) | :ejected }
+fn Drive.is_leaving(self) -> Bool { @phase is :rewinding | :unthreading(_) | :ejected }
 
 // Whether the drive has a cartridge, and is keeping it to work on.
-pub fn Drive.is_working(self) -> Bool { @is_enabled and @phase != :empty and not @is_leaving() }
+pub fn Drive.is_working(self) -> Bool {
+  claim result == (@is_enabled and @phase is :threading(_) | :ready | :winding(_, _) | :moving(_))
+
+  @is_enabled and @phase != :empty and not @is_leaving()
+}
 
 pub fn Drive.transfer(self) -> Transfer? {
   match @phase {

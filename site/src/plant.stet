@@ -1,7 +1,7 @@
 // The whole installation, a second at a time. What to do next is decided in dispatch.stet, and
 // this file carries it out.
 import ./buffer { Buffer, Run, RunSize }
-import ./catalog { Cartridge, DriveId, TapeFile, drive_count, is_archive }
+import ./catalog { Cartridge, DriveId, TapeFile, archive_count, drive_count, is_archive }
 import ./dispatch
 import ./drive { Drive, threading_seconds }
 import ./library { Library }
@@ -34,7 +34,10 @@ pub type Plant {
 pub fn Plant.new() -> Plant { Plant {} }
 
 pub fn Plant.apply(edit self, input: Input) {
+  // No order moves a cartridge, or takes anything out of the buffer.
   claim identical(@library, old @library)
+  claim every run in old @buffer.runs { @buffer.runs.has(run) }
+  claim every run in old @buffer.accepted { @buffer.accepted.has(run) }
 
   match input {
     :ask(request) => @queue.add(request)
@@ -55,11 +58,14 @@ fn Plant.record(edit self, size: RunSize) {
 }
 
 pub fn Plant.tick(edit self) {
+  // The buffer goes on answering for every run that it has ever taken in.
+  claim @buffer.accepted == old @buffer.accepted
+
   // Once a request passes the waiting limit, no newer one gets a cartridge loaded ahead of it.
   claim every id: DriveId {
     if @library.drives[id] is some(cartridge) and (old @library).drives[id] != cartridge {
       (old @drives)[id].is_enabled
-        and (not is_archive(cartridge)
+        and (cartridge >= archive_count
           or is_fair_load(old @queue.requests, old @situation(), cartridge))
     }
   }
@@ -160,7 +166,7 @@ fn Plant.refusal(self, id: DriveId, cartridge: Cartridge) -> Refusal? {
 }
 
 fn Plant.run_drive(edit self, id: DriveId) {
-  claim identical(@library, old @library)
+  claim identical(@library, old @library) and @buffer.accepted == old @buffer.accepted
 
   if @drives[id].phase == :ready { @assign(id) }
   @logbook.spend(id, @activity(id), @now)
