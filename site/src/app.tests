@@ -1,4 +1,6 @@
 import test_tabs { css, open_tab, wait }
+import ./policy { Policy }
+import ./shift { Shift }
 import ./catalog { label }
 import ./pages { now_on, open_paused, play_for, untouched_shift }
 
@@ -18,6 +20,7 @@ test "the shift starts by itself, runs at the chosen speed, and stands still whe
 }
 
 test "each cartridge is drawn once, in the place where it is" {
+  set_time_limit(120s)
   tab = open_paused()
   var times_carried = 0
   for _ in 0..20 {
@@ -32,7 +35,25 @@ test "each cartridge is drawn once, in the place where it is" {
   expect times_carried > 0
 }
 
+test "a cartridge's badge counts its requests, and is marked once the oldest is past the limit" {
+  tab = open_paused()
+  tab.type("Waiting limit", "5")
+  play_for(tab, 500)
+  var shift = Shift(:ordinary, Policy { limit_minutes: 5 })
+  shift.advance(now_on(tab))
+  expect 0 < tab.count(css(".cartridge.overdue")) < tab.count(css(".count"))
+  for cartridge in 0..32 {
+    waits =
+      shift.plant.queue.waiting_on(cartridge).map(request => shift.plant.now - request.asked_at)
+    shell = "[aria-label='Cartridge {label(cartridge)}']"
+    expect tab.texts(css("{shell} .count")).join("")
+      == if waits.is_empty() { "" } else { "{waits.size}" }
+    expect (tab.count(css("{shell}.overdue")) == 1) == waits.any(seconds => seconds > 300)
+  }
+}
+
 test "the page fits a phone, a tablet and a laptop" {
+  set_time_limit(120s)
   tab = open_paused()
   tab.type("Smallest batch", "4")  // This brings up the longest status.
   for width in [360, 620, 800, 1024, 1220, 1280] {

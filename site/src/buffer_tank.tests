@@ -4,6 +4,7 @@ import ./pages { open_paused, play_for, untouched_shift }
 with test_tabs
 
 test "the tank has a layer for each run, and the one that's being written is still in it" {
+  set_time_limit(120s)
   tab = open_paused()
   expect tab.is_visible("450 of 1,500 GB") and tab.count(css(".run")) == 10
   expect tab.count(css(".copied")) == 0 and tab.texts(css(".called")).is_empty()

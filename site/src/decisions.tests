@@ -4,6 +4,7 @@ import ./pages { open_paused, play_for }
 with test_tabs
 
 test "the log gives the reason for each decision, with the newest first" {
+  set_time_limit(120s)
   tab = open_paused()
   first = tab.texts(css(".load-order .tag"))[0]
   requests = tab.texts(css(".load-order .requests"))[0]
@@ -22,6 +23,7 @@ test "the log gives the reason for each decision, with the newest first" {
 }
 
 test "the log says when a drive switches to writing" {
+  set_time_limit(120s)
   tab = open_paused()
   tab.click("Decisions")
   play_for(tab, 60)

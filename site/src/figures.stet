@@ -25,7 +25,7 @@ pub view Figures() {
     </div>
     <div class.alarming={plant.overdue_count() > 0}>
       <Figure
-        name="Past the limit"
+        name="Now past the limit"
         ours="{plant.overdue_count()}"
         theirs="{rival.overdue_count()}"
       />

@@ -65,6 +65,7 @@ view Explanation() {
   </p>
   <p>
     "The badge on a cartridge counts the requests for it, and turns red when one is past the waiting limit. Click a cartridge to ask for a file yourself. "
+    "“Time moving data” is a share of the time that the drives were busy. "
     "The figures marked “First come” are from a second library, which gets the same work and reads it strictly in turn."
   </p>
   <h3>"Whatever you do"</h3>
