@@ -25,3 +25,11 @@ test "with every drive disabled, the page warns that data is being lost" {
   play_for(tab, 1000)
   expect tab.texts(css(".beam")) == ["Beam off"]
 }
+
+test "the lines on the tank follow the operator's mark" {
+  tab = open_paused()
+  tab.type("Start writing at", "20")
+
+  // The tank runs from 340 at its bottom to 115 at its top, so these are 20, 40, 60 and 80%.
+  for y in [295, 250, 205, 160] { expect tab.count(css(".level line[y1='{y}']")) == 1 }
+}

@@ -141,6 +141,18 @@ test "the reader with the fewest requests finishes its file, and gives way to wr
   expect plant.logbook.entries.count(entry => entry.event == :gave_way(1, 8)) == 1
 }
 
+test "a reader with an overdue request keeps its drive while another can give way" {
+  var plant = Plant()
+  for id in 2..drive_count { plant.apply(:set_enabled(id, false)) }
+  for number in 1..=9 { plant.apply(:ask(request(0, number))) }
+  for number in 1..=4 { plant.apply(:ask(request(8, number, at: -2000))) }
+  run_until(edit plant, it => it.activity(1) == :reading)
+  record(edit plant, 12)
+  run_until(edit plant, it => it.library.drives.has(32))
+  expect plant.logbook.entries.any(entry => entry.event == :gave_way(1, 0))
+  expect not plant.logbook.entries.any(entry => entry.event == :gave_way(0, 8))
+}
+
 test "a run whose drive is disabled stays in the buffer, and is written again from its start" {
   var plant = Plant()
   record(edit plant, 12)

@@ -79,4 +79,7 @@ test "a shift with every drive disabled has no share to report" {
   for number in 1..=4 { tab.click("Drive {number} enabled") }
   tab.click("Skip to the end")
   expect tab.is_visible("The drives never got to work")
+
+  // Nobody was answered, so those who were there at the start have waited all shift.
+  expect tab.texts(css(".tries td"))[3] == "3h 00m"
 }
