@@ -1,3 +1,4 @@
+// The page, put together from its panels and dialogs.
 import widgets/tabs
 import widgets/toasts
 import widgets/tooltips
