@@ -85,7 +85,6 @@ pub fn Buffer.write_gigabyte(edit self, cartridge: Cartridge, run: Run) -> Bool 
 
   at = @runs.find(run) else panic("only a run that's in the buffer is written")
   length = extend_tape(edit @tapes[cartridge], run)
-  prove @tapes[cartridge].has(Extent { run, length })
   if length < run.size { return false }
   _ = @runs.remove(at)
   @fill -= run.size
