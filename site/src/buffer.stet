@@ -10,7 +10,7 @@ pub type RunSize = Int where 1 <= it <= largest_run
 pub data Run { id: Int, size: RunSize }
 
 // An unbroken stretch of tape that holds the first `length` gigabytes of a run.
-pub data Extent { run: Run, length: Int }
+pub data Extent { run: Run, length: RunSize }
 
 pub type Buffer {
   pub readonly accepted: List<Run>,
@@ -23,9 +23,37 @@ pub type Buffer {
   claim @fill == @runs.sum(run => run.size) and @fill <= buffer_capacity
   // New data leaves the buffer only after it's fully on tape.
   claim every run in @accepted { @runs.has(run) or is_on_tape(@tapes, run) }
+  // No two runs are alike, so a copy of one can't pass for a copy of another.
+  claim every at, run in @accepted { run.id == at }
+  // Nothing is written past the end of a tape, or on a cartridge of old files.
+  claim every cartridge: Cartridge { length_of(@tapes[cartridge]) <= tape_length }
+  claim every cartridge in 0..archive_count { @tapes[cartridge].is_empty() }
 
 pub spec fn is_on_tape(tapes: [List<Extent>], run: Run) -> Bool {
   any cartridge in 0..tapes.size { tapes[cartridge].has(Extent { run, length: run.size }) }
+}
+
+pub spec fn length_of(tape: [Extent]) -> Int { tape.sum(extent => extent.length) }
+
+// How much of an unfinished copy of the run is at the end of the tape.
+pub spec fn begun_on(tape: [Extent], run: Run) -> Int {
+  if tape.last() is some(last) and last.run == run and last.length < run.size {
+    last.length
+  } else {
+    0
+  }
+}
+
+// Whether the rest of the run would fit on the tape.
+pub spec fn fits(tape: [Extent], run: Run) -> Bool {
+  length_of(tape) + run.size - begun_on(tape, run) <= tape_length
+}
+
+// The tape has gained the run's next gigabyte, and all that was on it is as it was.
+pub spec fn gained_gigabyte(was: [Extent], now: [Extent], run: Run) -> Bool {
+  begun = begun_on(was, run)
+  kept = if begun == 0 { was } else { was[..was.size - 1] }
+  now == kept + [Extent { run, length: begun + 1 }]
 }
 
 pub fn Buffer.new() -> Buffer {
@@ -54,6 +82,8 @@ pub fn Buffer.accept(edit self, size: RunSize) -> Bool {
 }
 
 pub fn Buffer.used(self, cartridge: Cartridge) -> Int {
+  claim result == length_of(@tapes[cartridge])
+
   @tapes[cartridge].sum(extent => extent.length)
 }
 
@@ -64,6 +94,10 @@ pub fn Buffer.written_at_end(self, cartridge: Cartridge, run: Run) -> Int {
 
 // Whether any run at all would still fit on the cartridge.
 pub fn Buffer.has_room(self, cartridge: Cartridge) -> Bool {
+  claim if result {
+    every run: Run { fits(@tapes[cartridge], run) }
+  }
+
   @used(cartridge) + largest_run <= tape_length
 }
 
@@ -78,7 +112,10 @@ pub fn Buffer.has_tape_left(self) -> Bool {
 // Writes the run's next gigabyte at the end of the tape. If that was its last, the run leaves the
 // buffer and this returns true. A copy that was broken off stays on its tape as dead space.
 pub fn Buffer.write_gigabyte(edit self, cartridge: Cartridge, run: Run) -> Bool {
-  claim @used(cartridge) == old @used(cartridge) + 1
+  require cartridge >= archive_count and @used(cartridge) < tape_length
+  claim gained_gigabyte(old @tapes[cartridge], @tapes[cartridge], run)
+  claim length_of(@tapes[cartridge]) == length_of(old @tapes[cartridge]) + 1
+  claim result == (begun_on(old @tapes[cartridge], run) + 1 == run.size)
   claim every other: Cartridge { other == cartridge or @tapes[other] == old @tapes[other] }
   claim @accepted == old @accepted
   claim @fill == old @fill - if result { run.size } else { 0 }

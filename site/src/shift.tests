@@ -25,6 +25,14 @@ test "writing too late loses data under a record beam" {
   expect played(:record, policy: Policy { write_mark: 90 }).plant.buffer.lost > 0
 }
 
+test "a record beam fills several cartridges, and none past the end of its tape" {
+  shift = played(:record)
+  for buffer in [shift.plant.buffer, shift.rival.buffer] {
+    lengths = buffer.tapes.map(tape => tape.sum(extent => extent.length))
+    expect lengths.count(length => length > 1140) >= 10 and lengths.all(length => length <= 1200)
+  }
+}
+
 test "the rival gets the same work and orders, so it ties with first come, first served" {
   var shift = Shift(:ordinary, Policy { order: :arrival, write_mark: 60 })
   shift.advance(500)
