@@ -17,6 +17,7 @@ pub type Library {
         + (if @gripper == cartridge { 1 } else { 0 })
       == 1
   }
+  claim every slot: Cartridge { @slots[slot] is none or @slots[slot] == slot }
 
 pub fn Library.new() -> Library {
   Library {
@@ -33,11 +34,16 @@ pub fn Library.at(self, place: Place) -> Cartridge? {
   }
 }
 
+pub fn Library.cartridge_in(self, id: DriveId) -> Cartridge {
+  @drives[id] else panic("a drive that isn't empty has a cartridge")
+}
+
 pub fn Library.is_shelved(self, cartridge: Cartridge) -> Bool { @slots[cartridge] == cartridge }
 
 // The gripper trades what it holds for what's in the place. With an empty gripper that picks a
 // cartridge up, and with an empty place it puts one down.
 pub fn Library.exchange(edit self, place: Place) {
+  proved require if place is :slot(slot) { @gripper is none or @gripper == slot }
   claim @gripper == old @at(place) and @at(place) == old @gripper
   claim every other: Place { other == place or @at(other) == (old self).at(other) }
 

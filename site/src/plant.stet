@@ -30,6 +30,32 @@ pub type Plant {
   pub readonly writers_wanted: Int = 0,
   pub readonly is_losing_data: Bool = false,
 }
+  claim @drives.size == drive_count
+  // What a drive is doing agrees with what's in it, and a disabled drive only gives it up.
+  claim every id: DriveId {
+    (@drives[id].phase == :empty) == (@library.drives[id] is none)
+      and (@drives[id].is_enabled
+        or @drives[id].phase is :empty | :rewinding | :unthreading(_) | :ejected)
+  }
+  claim is_on_course(@robot, @library, @drives)
+
+// The robot holds what its errand says, and will find its place ready. So it never loads a drive
+// that's in use, or pulls out a cartridge that hasn't been ejected.
+spec fn is_on_course(robot: Robot, library: Library, drives: [Drive]) -> Bool {
+  match (robot.errand, robot.to) {
+    (:resting, _) => library.gripper is none
+    (:loading(load), to) => library.drives[load.drive] is none and match to {
+      :slot(slot) =>
+        slot == load.cartridge and library.gripper is none and library.slots[slot] == slot
+      :drive(id) => id == load.drive and library.gripper == load.cartridge
+    }
+    (:shelving(cartridge), :drive(id)) => library.gripper is none
+      and library.drives[id] == cartridge
+      and id < drives.size
+      and drives[id].phase == :ejected
+    (:shelving(cartridge), :slot(slot)) => slot == cartridge and library.gripper == cartridge
+  }
+}
 
 pub fn Plant.new() -> Plant { Plant {} }
 
@@ -121,6 +147,8 @@ fn Plant.run_robot(edit self) {
 }
 
 fn Plant.finish_trip(edit self) {
+  proved require @robot.errand != :resting
+
   match (@robot.to, @library.gripper) {
     (:drive(id), some(cartridge)) => @try_to_load(id, cartridge)
     (:drive(id), none) => {
@@ -143,6 +171,8 @@ fn Plant.finish_trip(edit self) {
 // A request may have passed the limit since the robot set out, so the load is judged here, at the
 // mouth of the drive.
 fn Plant.try_to_load(edit self, id: DriveId, cartridge: Cartridge) {
+  proved require @robot.to == :drive(id) and @library.gripper == cartridge
+
   load = @robot.load() else panic("the robot only brings a cartridge to a drive to load it")
   if @refusal(id, cartridge) is some(refusal) {
     @logbook.note(@now, :turned_back(load, refusal))
@@ -171,13 +201,20 @@ fn Plant.run_drive(edit self, id: DriveId) {
   if @drives[id].phase == :ready { @assign(id) }
   @logbook.spend(id, @activity(id), @now)
   match @drives[id].tick() {
-    some(:read_file(file)) => if @drives[id].head == file.end() { @deliver(id, file) }
-    some(:write_run(run)) => @write(id, run)
+    some(:read_file(file)) => if @drives[id].head == file.end() {
+      @drives[id].phase = :ready
+      @deliver(file)
+    }
+    some(:write_run(run)) => {
+      if @buffer.write_gigabyte(@library.cartridge_in(id), run) { @drives[id].phase = :ready }
+    }
     none => {}
   }
 }
 
 fn Plant.assign(edit self, id: DriveId) {
+  proved require @drives[id].phase == :ready
+
   match dispatch.next_step(self, id) {
     :begin(transfer, position) => @drives[id].begin(transfer, position)
     :stand_by => {}
@@ -189,23 +226,15 @@ fn Plant.assign(edit self, id: DriveId) {
   }
 }
 
-fn Plant.deliver(edit self, id: DriveId, file: TapeFile) {
+fn Plant.deliver(edit self, file: TapeFile) {
   for request in @queue.deliver(file) {
     waited = @now + 1 - request.asked_at
     @logbook.waits.add(waited)
     if request.physicist == operator_name { @logbook.note(@now, :answered_operator(file, waited)) }
   }
-
-  @drives[id].phase = :ready
 }
 
-fn Plant.write(edit self, id: DriveId, run: Run) {
-  if @buffer.write_gigabyte(@cartridge_in(id), run) { @drives[id].phase = :ready }
-}
-
-pub fn Plant.cartridge_in(self, id: DriveId) -> Cartridge {
-  @library.drives[id] else panic("a drive that isn't empty has a cartridge")
-}
+pub fn Plant.cartridge_in(self, id: DriveId) -> Cartridge { @library.cartridge_in(id) }
 
 pub fn Plant.activity(self, id: DriveId) -> Activity {
   match @drives[id].phase {
