@@ -112,12 +112,15 @@ pub fn Buffer.has_tape_left(self) -> Bool {
 // Writes the run's next gigabyte at the end of the tape. If that was its last, the run leaves the
 // buffer and this returns true. A copy that was broken off stays on its tape as dead space.
 pub fn Buffer.write_gigabyte(edit self, cartridge: Cartridge, run: Run) -> Bool {
-  require cartridge >= archive_count and @used(cartridge) < tape_length
+  proved require cartridge >= archive_count and @runs.has(run) and fits(@tapes[cartridge], run)
   claim gained_gigabyte(old @tapes[cartridge], @tapes[cartridge], run)
   claim length_of(@tapes[cartridge]) == length_of(old @tapes[cartridge]) + 1
+  claim result or fits(@tapes[cartridge], run)
   claim result == (begun_on(old @tapes[cartridge], run) + 1 == run.size)
   claim every other: Cartridge { other == cartridge or @tapes[other] == old @tapes[other] }
   claim @accepted == old @accepted
+  claim every other in old @runs { @runs.has(other) or (result and other == run) }
+  claim every other in @runs { (old @runs).has(other) }
   claim @fill == old @fill - if result { run.size } else { 0 }
 
   at = @runs.find(run) else panic("only a run that's in the buffer is written")

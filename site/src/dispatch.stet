@@ -1,4 +1,5 @@
 // Decides what the robot and the drives do next. It only looks at the plant, and changes nothing.
+import ./buffer { fits, length_of }
 import ./catalog { Cartridge, DriveId, archive_count, cartridge_count, is_archive }
 import ./drive { Transfer }
 import ./library { Place }
@@ -10,6 +11,15 @@ pub type Step = begin(Transfer, position: Int) | stand_by | release | give_way
 
 // Filling an empty drive comes before tidying a cartridge away, since it gets data moving sooner.
 pub fn next_errand(plant: Plant) -> (Errand, Place)? {
+  claim match result {
+    some((:loading(load), place)) => place == :slot(load.cartridge)
+      and plant.library.is_shelved(load.cartridge)
+      and plant.library.drives[load.drive] is none
+    some((:shelving(cartridge), :drive(id))) =>
+      plant.library.drives[id] == cartridge and plant.drives[id].phase == :ejected
+    else => result is none
+  }
+
   if next_load(plant) is some(load) { return (:loading(load), :slot(load.cartridge)) }
   id = try plant.drives.find_where(drive => drive.phase == :ejected)
   (:shelving(plant.cartridge_in(id)), :drive(id))
@@ -41,6 +51,15 @@ pub fn next_step(plant: Plant, id: DriveId) -> Step {
 
 // Writes the oldest run that no other drive has started on.
 fn next_write(plant: Plant, cartridge: Cartridge) -> Step {
+  spec tape = plant.buffer.tapes[cartridge]
+  claim match result {
+    :begin(:write_run(run), position) => position == length_of(tape)
+      and fits(tape, run)
+      and plant.buffer.runs.has(run)
+      and every id: DriveId { plant.drives[id].transfer() != Transfer.write_run(run) }
+    else => result is :stand_by | :release
+  }
+
   if plant.writers_wanted == 0 or not plant.buffer.has_room(cartridge) { return :release }
   run = plant.buffer.runs.first_where(run => {
     not plant.drives.any(drive => drive.transfer() == Transfer.write_run(run))

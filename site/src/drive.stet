@@ -36,6 +36,11 @@ pub fn Drive.transfer(self) -> Transfer? {
   }
 }
 
+// Where on the tape the drive will move its next gigabyte.
+pub spec fn Drive.position(self) -> Int {
+  if @phase is :winding(to, _) { to } else { @head }
+}
+
 pub fn Drive.begin(edit self, transfer: Transfer, at: Int) {
   @phase = if @head == at { :moving(transfer) } else { :winding(at, transfer) }
 }

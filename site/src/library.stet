@@ -17,6 +17,11 @@ pub type Library {
         + (if @gripper == cartridge { 1 } else { 0 })
       == 1
   }
+  claim every id: DriveId {
+    every other: DriveId {
+      other == id or @drives[id] is none or @drives[id] != @drives[other]
+    }
+  }
   claim every slot: Cartridge { @slots[slot] is none or @slots[slot] == slot }
 
 pub fn Library.new() -> Library {

@@ -1,14 +1,17 @@
 // The whole installation, a second at a time. What to do next is decided in dispatch.stet, and
 // this file carries it out.
-import ./buffer { Buffer, Run, RunSize }
+import ./buffer { Buffer, RunSize, fits, length_of }
 import ./catalog { Cartridge, DriveId, TapeFile, archive_count, drive_count, is_archive }
 import ./dispatch
-import ./drive { Drive, threading_seconds }
+import ./drive { Drive, Transfer, threading_seconds }
 import ./library { Library }
 import ./logbook { Activity, Logbook, Refusal, Waits }
 import ./policy { Policy }
 import ./queue { Queue, Request, Situation, is_fair_load, operator_name }
 import ./robot { Load, Robot }
+import ./rules
+
+part proofs/plant
 
 // Something that the operator or the outside world does to the plant.
 pub type Input =
@@ -37,31 +40,27 @@ pub type Plant {
       and (@drives[id].is_enabled
         or @drives[id].phase is :empty | :rewinding | :unthreading(_) | :ejected)
   }
+  // The robot never loads a drive that's in use, or pulls out a cartridge that hasn't been ejected.
   claim is_on_course(@robot, @library, @drives)
-
-// The robot holds what its errand says, and will find its place ready. So it never loads a drive
-// that's in use, or pulls out a cartridge that hasn't been ejected.
-spec fn is_on_course(robot: Robot, library: Library, drives: [Drive]) -> Bool {
-  match (robot.errand, robot.to) {
-    (:resting, _) => library.gripper is none
-    (:loading(load), to) => library.drives[load.drive] is none and match to {
-      :slot(slot) =>
-        slot == load.cartridge and library.gripper is none and library.slots[slot] == slot
-      :drive(id) => id == load.drive and library.gripper == load.cartridge
+  // A write is of a run in the buffer that no other drive has started on. It goes where the data
+  // ends on a cartridge for new data, and all of it will fit.
+  claim every id: DriveId {
+    if @drives[id].transfer() is some(:write_run(run)) and @library.drives[id] is some(cartridge) {
+      cartridge >= archive_count
+        and @buffer.runs.has(run)
+        and fits(@buffer.tapes[cartridge], run)
+        and @drives[id].position() == length_of(@buffer.tapes[cartridge])
+        and every other: DriveId {
+          other == id or @drives[other].transfer() != Transfer.write_run(run)
+        }
     }
-    (:shelving(cartridge), :drive(id)) => library.gripper is none
-      and library.drives[id] == cartridge
-      and id < drives.size
-      and drives[id].phase == :ejected
-    (:shelving(cartridge), :slot(slot)) => slot == cartridge and library.gripper == cartridge
   }
-}
 
 pub fn Plant.new() -> Plant { Plant {} }
 
 pub fn Plant.apply(edit self, input: Input) {
   // No order moves a cartridge, or takes anything out of the buffer.
-  claim identical(@library, old @library)
+  claim identical(@library, old @library) and identical(@buffer.tapes, old @buffer.tapes)
   claim every run in old @buffer.runs { @buffer.runs.has(run) }
   claim every run in old @buffer.accepted { @buffer.accepted.has(run) }
 
@@ -87,6 +86,8 @@ pub fn Plant.tick(edit self) {
   // The buffer goes on answering for every run that it has ever taken in.
   claim @buffer.accepted == old @buffer.accepted
 
+  claim rules.writes_properly(old self, self)
+
   // Once a request passes the waiting limit, no newer one gets a cartridge loaded ahead of it.
   claim every id: DriveId {
     if @library.drives[id] is some(cartridge) and (old @library).drives[id] != cartridge {
@@ -98,7 +99,13 @@ pub fn Plant.tick(edit self) {
 
   @writers_wanted = @policy.writers_wanted(@buffer.fill, @writers_wanted)
   @run_robot()
-  for id in 0..drive_count { @run_drive(id) }
+  spec start = self
+  for id in 0..drive_count {
+    invariant drives_ran(start, self, 0, id)
+
+    @run_drive(id)
+  }
+
   @now += 1
 }
 
@@ -138,6 +145,8 @@ pub fn Plant.waits(self) -> Waits {
 }
 
 fn Plant.run_robot(edit self) {
+  claim robot_ran(old self, self)
+
   if @robot.has_arrived() { @finish_trip() }
   if @robot.errand == :resting and dispatch.next_errand(self) is some((errand, place)) {
     @robot.send(errand, place)
@@ -148,6 +157,7 @@ fn Plant.run_robot(edit self) {
 
 fn Plant.finish_trip(edit self) {
   proved require @robot.errand != :resting
+  claim robot_ran(old self, self)
 
   match (@robot.to, @library.gripper) {
     (:drive(id), some(cartridge)) => @try_to_load(id, cartridge)
@@ -196,10 +206,14 @@ fn Plant.refusal(self, id: DriveId, cartridge: Cartridge) -> Refusal? {
 }
 
 fn Plant.run_drive(edit self, id: DriveId) {
-  claim identical(@library, old @library) and @buffer.accepted == old @buffer.accepted
+  claim drives_ran(old self, self, id, id + 1)
 
   if @drives[id].phase == :ready { @assign(id) }
   @logbook.spend(id, @activity(id), @now)
+  @move_tape(id)
+}
+
+fn Plant.move_tape(edit self, id: DriveId) {
   match @drives[id].tick() {
     some(:read_file(file)) => if @drives[id].head == file.end() {
       @drives[id].phase = :ready

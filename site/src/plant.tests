@@ -163,6 +163,20 @@ test "a run whose drive is disabled stays in the buffer, and is written again fr
   expect plant.buffer.tapes[33][0].run.id == 0
 }
 
+test "a broken-off copy is finished where it stopped, if its cartridge is the one that comes back" {
+  var plant = with_one_drive()
+  record(edit plant, 12)
+  run_until(edit plant, it => it.buffer.used(32) == 80)
+  plant.apply(:set_enabled(0, false))
+  run(edit plant, 300)
+  expect plant.buffer.used(32) == 80 and plant.library == Library()
+  plant.apply(:set_enabled(0, true))
+  run_until(edit plant, it => it.buffer.used(32) == 81)
+  expect plant.drives[0].head == 81 and plant.buffer.fill == 550
+  run_until(edit plant, it => it.buffer.fill < 550)
+  expect plant.buffer.tapes[32].map(extent => (extent.run.id, extent.length)) == [(0, 50), (1, 50)]
+}
+
 test "with every drive disabled the buffer overflows, and the log says so once" {
   var plant = with_one_drive()
   plant.apply(:set_enabled(0, false))

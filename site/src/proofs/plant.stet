@@ -1,0 +1,49 @@
+// What each part of a second does. The claims in plant.stet are built up from these.
+part of plant
+
+// The robot holds what its errand says, and will find its place ready for it.
+spec fn is_on_course(robot: Robot, library: Library, drives: [Drive]) -> Bool {
+  match (robot.errand, robot.to) {
+    (:resting, _) => library.gripper is none
+    (:loading(load), to) => library.drives[load.drive] is none and match to {
+      :slot(slot) =>
+        slot == load.cartridge and library.gripper is none and library.slots[slot] == slot
+      :drive(id) => id == load.drive and library.gripper == load.cartridge
+    }
+    (:shelving(cartridge), :drive(id)) => library.gripper is none
+      and library.drives[id] == cartridge
+      and id < drives.size
+      and drives[id].phase == :ejected
+    (:shelving(cartridge), :slot(slot)) => slot == cartridge and library.gripper == cartridge
+  }
+}
+
+// The robot left each drive alone, took out what it had ejected, or gave it a fair load.
+spec fn robot_ran(before: Plant, after: Plant) -> Bool {
+  Plant { library, drives, robot, logbook, .. } = after
+  identical(after, Plant { ..before, library, drives, robot, logbook }) and every id: DriveId {
+    (was, now) = (before.drives[id], after.drives[id])
+    match was.phase {
+      :ejected if now != was => now == Drive { ..was, phase: :empty }
+      :empty if library.drives[id] is some(cartridge) => was.is_enabled
+        and now == Drive { ..was, phase: :threading(threading_seconds) }
+        and (cartridge >= archive_count
+          or is_fair_load(before.queue.requests, before.situation(), cartridge))
+      else => now == was and library.drives[id] == before.library.drives[id]
+    }
+  }
+}
+
+// Each of the drives in `first..end` has had its turn, and the others haven't.
+spec fn drives_ran(before: Plant, after: Plant, first: Int, end: Int) -> Bool {
+  Plant { drives, queue, buffer, logbook, .. } = after
+  identical(after, Plant { ..before, drives, queue, buffer, logbook })
+    and buffer.accepted == before.buffer.accepted
+    and every run in buffer.runs { before.buffer.runs.has(run) }
+    and every id: DriveId { first <= id < end or drives[id] == before.drives[id] }
+    and every cartridge: Cartridge {
+      buffer.tapes[cartridge] == before.buffer.tapes[cartridge] or any id: DriveId {
+        first <= id < end and rules.wrote_to(before, after, id, cartridge)
+      }
+    }
+}
