@@ -19,7 +19,9 @@ pub table Experiment | title: Str | code: Str {
   delphi             | "Delphi"   | "DE"
 }
 
+// An old file. Nobody can ask for anything from a cartridge for new data.
 pub data TapeFile { cartridge: Cartridge, number: Int, start: Int, size: Int }
+  where cartridge < archive_count and 0 <= start < tape_length and 1 <= size <= tape_length - start
 
 const archive: List<List<TapeFile>> = List.filled_by(cartridge_count, lay_out_files)
 

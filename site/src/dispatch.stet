@@ -40,6 +40,10 @@ fn next_load(plant: Plant) -> Load? {
 
 // What a drive should do now that it's between transfers.
 pub fn next_step(plant: Plant, id: DriveId) -> Step {
+  claim if result is :begin(:read_file(file), position) {
+    plant.library.drives[id] == file.cartridge and position == file.start
+  }
+
   cartridge = plant.cartridge_in(id)
   if not is_archive(cartridge) { return next_write(plant, cartridge) }
   head = plant.drives[id].head

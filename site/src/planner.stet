@@ -88,6 +88,8 @@ pub fn next_read(
   cartridge: Cartridge,
   head: Int,
 ) -> TapeFile? {
+  claim if result is some(file) { file.cartridge == cartridge }
+
   match policy.order {
     :grouped => next_along_tape(queue, situation, cartridge, head)
     :arrival => next_in_line(queue, situation, cartridge, head)

@@ -7,7 +7,9 @@ import ./drive { Drive, Transfer, threading_seconds }
 import ./library { Library }
 import ./logbook { Activity, Logbook, Refusal, Waits }
 import ./policy { Policy }
-import ./queue { Queue, Request, Situation, is_fair_load, operator_name }
+import ./queue {
+  Queue, Request, Situation, copies, differ_only_in_rush, is_fair_load, operator_name,
+}
 import ./robot { Load, Robot }
 import ./rules
 
@@ -42,6 +44,15 @@ pub type Plant {
   }
   // The robot never loads a drive that's in use, or pulls out a cartridge that hasn't been ejected.
   claim is_on_course(@robot, @library, @drives)
+  // A read is from the file's own cartridge, and begins where the file does.
+  claim every id: DriveId {
+    match @drives[id].phase {
+      :winding(to, :read_file(file)) => @library.drives[id] == file.cartridge and to == file.start
+      :moving(:read_file(file)) => @library.drives[id] == file.cartridge
+        and file.start <= @drives[id].head < file.start + file.size
+      else => true
+    }
+  }
   // A write is of a run in the buffer that no other drive has started on. It goes where the data
   // ends on a cartridge for new data, and all of it will fit.
   claim every id: DriveId {
@@ -63,6 +74,15 @@ pub fn Plant.apply(edit self, input: Input) {
   claim identical(@library, old @library) and identical(@buffer.tapes, old @buffer.tapes)
   claim every run in old @buffer.runs { @buffer.runs.has(run) }
   claim every run in old @buffer.accepted { @buffer.accepted.has(run) }
+
+  // No order takes a request out of the queue, or changes when it was asked.
+  claim match input {
+    :ask(request) => is_permutation(@queue.requests, old @queue.requests + [request])
+    :set_rushed(_, _) => differ_only_in_rush(old @queue.requests, @queue.requests)
+    else => @queue.requests == old @queue.requests
+  }
+
+  claim every id: DriveId { rules.reads_at_most((old @drives)[id], @drives[id], 0) }
 
   match input {
     :ask(request) => @queue.add(request)
@@ -87,6 +107,8 @@ pub fn Plant.tick(edit self) {
   claim @buffer.accepted == old @buffer.accepted
 
   claim rules.writes_properly(old self, self)
+  claim rules.keeps_requests(old self, self)
+  claim every id: DriveId { rules.reads_at_most((old @drives)[id], @drives[id], 1) }
 
   // Once a request passes the waiting limit, no newer one gets a cartridge loaded ahead of it.
   claim every id: DriveId {

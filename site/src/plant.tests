@@ -94,6 +94,26 @@ test "a read that's broken off is done again in another drive" {
   expect loads(plant) == [0, 0] and plant.logbook.seconds_of(:reading) == 10 + asked.file.size
 }
 
+test "a request waits for as long as it has to, whether or not it's rushed" {
+  var plant = with_one_drive()
+  plant.apply(:set_enabled(0, false))
+  asked = request(0, 4, at: -1_000_000)
+  for _ in 0..2 { plant.apply(:ask(asked)) }
+  plant.apply(:set_rushed(0, true))
+  run(edit plant, 100)
+  plant.apply(:set_rushed(0, false))
+  expect plant.queue.requests == [asked, asked]
+}
+
+test "someone who asks for a file while it's being read is answered by that reading" {
+  var plant = Plant()
+  plant.apply(:ask(request(0, 4)))
+  run_until(edit plant, it => it.logbook.seconds_of(:reading) == 10)
+  plant.apply(:ask(request(0, 4, at: plant.now)))
+  run_until(edit plant, it => it.queue.requests.is_empty())
+  expect plant.logbook.seconds_of(:reading) == request(0, 4).file.size
+}
+
 test "a popular cartridge can't keep the only drive from an overdue request" {
   var plant = with_one_drive(policy: Policy { limit_minutes: 5 })
   plant.apply(:ask(request(0, 1)))

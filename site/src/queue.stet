@@ -40,6 +40,16 @@ pub spec fn is_fair_load(requests: [Request], situation: Situation, cartridge: C
   }
 }
 
+pub spec fn copies(requests: [Request], request: Request) -> Int {
+  requests.count(other => other == request)
+}
+
+pub spec fn differ_only_in_rush(was: [Request], now: [Request]) -> Bool {
+  now.size == was.size and every at, request in was {
+    now[at] == Request { ..request, is_rushed: now[at].is_rushed }
+  }
+}
+
 pub fn Queue.new() -> Queue { Queue { requests: [] } }
 
 pub fn Queue.may_load(self, situation: Situation, cartridge: Cartridge) -> Bool {
@@ -69,6 +79,10 @@ pub fn Queue.add(edit self, request: Request) {
 pub fn Queue.deliver(edit self, file: TapeFile) -> List<Request> {
   claim result == (old @requests).filter(request => request.file == file)
   claim @requests == (old @requests).filter(request => request.file != file)
+  claim every request: Request {
+    copies(@requests, request)
+      == if request.file == file { 0 } else { copies(old @requests, request) }
+  }
 
   answered = @requests.filter(request => request.file == file)
   @requests.retain(request => request.file != file)
@@ -76,6 +90,8 @@ pub fn Queue.deliver(edit self, file: TapeFile) -> List<Request> {
 }
 
 pub fn Queue.set_rushed(edit self, cartridge: Cartridge, is_rushed: Bool) {
+  claim differ_only_in_rush(old @requests, @requests)
+
   for edit request in @requests {
     if request.file.cartridge == cartridge { request.is_rushed = is_rushed }
   }

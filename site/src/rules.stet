@@ -1,8 +1,10 @@
 // What a second or an order may do to the plant, in terms of how it stood before and after. These
 // are only for claims, and they don't call the code that decides or carries out the work.
 import ./buffer { Run, gained_gigabyte, length_of }
-import ./catalog { Cartridge, DriveId, archive_count }
+import ./catalog { Cartridge, DriveId, TapeFile, archive_count }
+import ./drive { Drive }
 import ./plant { Plant }
+import ./queue { Request, copies }
 
 // A tape changes only by a write.
 pub spec fn writes_properly(before: Plant, after: Plant) -> Bool {
@@ -24,4 +26,40 @@ pub spec fn wrote_to(before: Plant, after: Plant, id: DriveId, cartridge: Cartri
     and before.drives[id].head == length_of(was)
     and after.drives[id].head == length_of(was) + 1
     and any run in before.buffer.runs { gained_gigabyte(was, now, run) }
+}
+
+// A request stays as it is, with the time that it was asked, until its file is finished. None is
+// made up either. They're counted, since someone may ask twice in the same second.
+pub spec fn keeps_requests(before: Plant, after: Plant) -> Bool {
+  every request: Request {
+    left = copies(after.queue.requests, request)
+    left == copies(before.queue.requests, request)
+      or (left == 0 and any id: DriveId { finished(before, after, id, request.file) })
+  }
+}
+
+// The drive is enabled, and has the file's own cartridge threaded. It had read all of the file but
+// the last gigabyte, and its head has now moved over that one.
+pub spec fn finished(before: Plant, after: Plant, id: DriveId, file: TapeFile) -> Bool {
+  drive = before.drives[id]
+  drive.is_enabled
+    and before.library.drives[id] == file.cartridge
+    and drive.phase is :ready | :moving(:read_file(_))
+    and gigabytes_read(drive, file) == file.size - 1
+    and drive.head == file.start + file.size - 1
+    and after.drives[id].head == file.start + file.size
+}
+
+// How far into the file the drive has got. A read that's broken off counts for nothing.
+pub spec fn gigabytes_read(drive: Drive, file: TapeFile) -> Int {
+  if drive.phase == :moving(:read_file(file)) { drive.head - file.start } else { 0 }
+}
+
+// No part of a file is skipped: the drive gets at most this much further into any of them.
+pub spec fn reads_at_most(was: Drive, now: Drive, gigabytes: Int) -> Bool {
+  if now.phase is :moving(:read_file(file)) {
+    gigabytes_read(now, file) <= gigabytes_read(was, file) + gigabytes
+  } else {
+    true
+  }
 }

@@ -1,3 +1,6 @@
+import ./policy { Order }
+import ./queue { Request }
+
 fn played(scenario: Scenario, policy: Policy = Policy {}) -> Shift {
   var shift = Shift(scenario, policy)
   shift.advance(shift_seconds + 99)
@@ -63,4 +66,38 @@ test "in a hard shift, nobody past the limit sees a newer request's cartridge lo
   }
 
   expect loads_past_limit > 40
+}
+
+// This keeps its own list of who is waiting. It goes by the times on the scenario's requests, and
+// by how long each drive has been reading without a break.
+test "each request waits from the second it's asked until all of its file has passed a head" {
+  set_time_limit(120s)
+  var shift = Shift(:conference, Policy { order: each(Order.all), limit_minutes: 10 })
+  asks = Scenario.conference.arrivals().filter_map(arrival => {
+    if arrival.input is :ask(request) { request } else { none }
+  })
+
+  var waiting = List<Request>(), asked = 0
+  while not shift.is_over() {
+    now = shift.plant.now
+    while asks.get(asked) is some(request) and request.asked_at == now {
+      waiting.push(request)
+      asked += 1
+    }
+
+    expect shift.plant.queue.requests == waiting
+    if now % 350 == 0 { shift.apply(:set_enabled(2, now % 700 == 0)) }
+    shift.advance(1)
+    for id, spans in shift.plant.logbook.spans {
+      span = spans[spans.size - 1]
+      if span.activity != :reading { continue }
+      (held, head) = (shift.plant.library.drives[id], shift.plant.drives[id].head)
+      waiting.retain(request => {
+        file = request.file
+        file.cartridge != held or head != file.start + file.size or span.to - span.from < file.size
+      })
+    }
+  }
+
+  expect asked == asks.size and shift.plant.logbook.waits.count > 100
 }

@@ -41,6 +41,14 @@ spec fn drives_ran(before: Plant, after: Plant, first: Int, end: Int) -> Bool {
     and buffer.accepted == before.buffer.accepted
     and every run in buffer.runs { before.buffer.runs.has(run) }
     and every id: DriveId { first <= id < end or drives[id] == before.drives[id] }
+    and every id: DriveId { rules.reads_at_most(before.drives[id], drives[id], 1) }
+    and every request: Request {
+      left = copies(queue.requests, request)
+      left == copies(before.queue.requests, request)
+        or (left == 0 and any id: DriveId {
+          first <= id < end and rules.finished(before, after, id, request.file)
+        })
+    }
     and every cartridge: Cartridge {
       buffer.tapes[cartridge] == before.buffer.tapes[cartridge] or any id: DriveId {
         first <= id < end and rules.wrote_to(before, after, id, cartridge)
