@@ -7,9 +7,7 @@ import ./drive { Drive, Transfer, threading_seconds }
 import ./library { Library }
 import ./logbook { Activity, Logbook, Refusal, Waits }
 import ./policy { Policy }
-import ./queue {
-  Queue, Request, Situation, copies, differ_only_in_rush, is_fair_load, operator_name,
-}
+import ./queue { Queue, Request, Situation, copies, differ_only_in_rush, operator_name }
 import ./robot { Load, Robot }
 import ./rules
 
@@ -111,13 +109,11 @@ pub fn Plant.tick(edit self) {
   claim every id: DriveId { rules.reads_at_most((old @drives)[id], @drives[id], 1) }
 
   // Once a request passes the waiting limit, no newer one gets a cartridge loaded ahead of it.
-  claim every id: DriveId {
-    if @library.drives[id] is some(cartridge) and (old @library).drives[id] != cartridge {
-      (old @drives)[id].is_enabled
-        and (cartridge >= archive_count
-          or is_fair_load(old @queue.requests, old @situation(), cartridge))
-    }
-  }
+  claim rules.loads_fairly(old self, self)
+
+  // The clock runs, and only the operator changes the limit or switches a drive.
+  claim @now == old @now + 1 and @policy == old @policy
+  claim every id: DriveId { @drives[id].is_enabled == (old @drives)[id].is_enabled }
 
   @writers_wanted = @policy.writers_wanted(@buffer.fill, @writers_wanted)
   @run_robot()
@@ -133,10 +129,8 @@ pub fn Plant.tick(edit self) {
 
 pub fn Plant.situation(self) -> Situation {
   claim result.now == @now and result.waiting_limit == @policy.limit_minutes * 60
-  claim every cartridge in result.mounted {
-    any id in 0..drive_count {
-      @library.drives[id] == cartridge and @drives[id].is_working()
-    }
+  claim every cartridge: Cartridge {
+    result.mounted.has(cartridge) == rules.is_mounted(self, cartridge)
   }
 
   var mounted = List<Cartridge>()

@@ -63,3 +63,43 @@ pub spec fn reads_at_most(was: Drive, now: Drive, gigabytes: Int) -> Bool {
     true
   }
 }
+
+// The drive has a cartridge, and is keeping it to work on.
+pub spec fn is_keeping(drive: Drive) -> Bool {
+  drive.is_enabled and drive.phase is :threading(_) | :ready | :winding(_, _) | :moving(_)
+}
+
+// The cartridge is in a drive, and is staying there.
+pub spec fn is_mounted(plant: Plant, cartridge: Cartridge) -> Bool {
+  any id: DriveId {
+    plant.library.drives[id] == cartridge and is_keeping(plant.drives[id])
+  }
+}
+
+pub spec fn is_past_limit(plant: Plant, request: Request) -> Bool {
+  plant.now > request.asked_at + plant.policy.limit_minutes * 60
+}
+
+// A drive only gets a cartridge, or takes back one that was leaving, by a fair load.
+pub spec fn loads_fairly(before: Plant, after: Plant) -> Bool {
+  every id: DriveId {
+    (was, now) = (before.drives[id], after.drives[id])
+    if after.library.drives[id] is some(cartridge)
+        and (before.library.drives[id] != cartridge or (is_keeping(now) and not is_keeping(was))) {
+      was.is_enabled
+        and is_keeping(now)
+        and (cartridge >= archive_count or has_waited_longest(before, cartridge))
+    }
+  }
+}
+
+// Someone is waiting for the cartridge, and no older request is past the limit and needs a load.
+pub spec fn has_waited_longest(plant: Plant, cartridge: Cartridge) -> Bool {
+  any cause in plant.queue.requests {
+    cause.file.cartridge == cartridge and every other in plant.queue.requests {
+      if other.asked_at < cause.asked_at and is_past_limit(plant, other) {
+        is_mounted(plant, other.file.cartridge)
+      }
+    }
+  }
+}

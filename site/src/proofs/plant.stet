@@ -27,8 +27,7 @@ spec fn robot_ran(before: Plant, after: Plant) -> Bool {
       :ejected if now != was => now == Drive { ..was, phase: :empty }
       :empty if library.drives[id] is some(cartridge) => was.is_enabled
         and now == Drive { ..was, phase: :threading(threading_seconds) }
-        and (cartridge >= archive_count
-          or is_fair_load(before.queue.requests, before.situation(), cartridge))
+        and (cartridge >= archive_count or rules.has_waited_longest(before, cartridge))
       else => now == was and library.drives[id] == before.library.drives[id]
     }
   }
@@ -41,7 +40,13 @@ spec fn drives_ran(before: Plant, after: Plant, first: Int, end: Int) -> Bool {
     and buffer.accepted == before.buffer.accepted
     and every run in buffer.runs { before.buffer.runs.has(run) }
     and every id: DriveId { first <= id < end or drives[id] == before.drives[id] }
-    and every id: DriveId { rules.reads_at_most(before.drives[id], drives[id], 1) }
+    and every id: DriveId {
+      (was, now) = (before.drives[id], drives[id])
+      rules.reads_at_most(was, now, 1)
+        and now.is_enabled == was.is_enabled
+        and (rules.is_keeping(was) or not rules.is_keeping(now))
+        and (was.phase is not :threading(_) or rules.is_keeping(now))
+    }
     and every request: Request {
       left = copies(queue.requests, request)
       left == copies(before.queue.requests, request)
