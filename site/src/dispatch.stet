@@ -5,7 +5,9 @@ import ./drive { Transfer }
 import ./library { Place }
 import ./planner
 import ./plant { Plant }
+import ./queue { Queue, Situation }
 import ./robot { Errand, Load }
+import ./rules
 
 pub type Step = begin(Transfer, position: Int) | stand_by | release | give_way
 
@@ -42,6 +44,15 @@ fn next_load(plant: Plant) -> Load? {
 pub fn next_step(plant: Plant, id: DriveId) -> Step {
   claim if result is :begin(:read_file(file), position) {
     plant.library.drives[id] == file.cartridge and position == file.start
+  }
+
+  claim if result is not :begin(_, _) and plant.drives[id].phase == :ready {
+    every request in plant.queue.requests {
+      if plant.library.drives[id] == request.file.cartridge {
+        (result == :release and rules.yields_to_older(plant, plant, request))
+          or (result == :give_way and rules.yields_to_writing(plant, plant, request))
+      }
+    }
   }
 
   cartridge = plant.cartridge_in(id)
@@ -88,11 +99,31 @@ fn cartridge_to_write(plant: Plant) -> Cartridge? {
 // If the buffer needs more drives than are free or about to be, one has to stop reading. That's
 // the one with the fewest requests, and one with an overdue request only if there's no other.
 fn cartridge_to_give_up(plant: Plant) -> Cartridge? {
+  claim every request in plant.queue.requests {
+    if result == request.file.cartridge { rules.yields_to_writing(plant, plant, request) }
+  }
+
   free = plant.drives.count(drive => drive.is_enabled and not drive.is_working())
   if writers_missing(plant) <= free or cartridge_to_write(plant) is none { return none }
+  prove plant.writers_wanted > rules.spare_drives(plant, plant)
   situation = plant.situation()
-  situation.mounted.filter(is_archive).min_by(cartridge => {
-    waiting = plant.queue.waiting_on(cartridge)
-    (waiting.any(request => situation.is_overdue(request)), waiting.size)
-  })
+  readers = situation.mounted.filter(is_archive)
+  prove every id: DriveId {
+    if rules.is_reader(plant, id) and plant.library.drives[id] is some(cartridge) {
+      readers.has(cartridge)
+    }
+  }
+
+  readers.min_by(cartridge => demand(plant.queue, situation, cartridge))
+}
+
+// Whether anyone who is waiting for the cartridge is overdue, and how many are waiting.
+fn demand(queue: Queue, situation: Situation, cartridge: Cartridge) -> (Bool, Int) {
+  claim result.0 == any request in queue.requests {
+    request.file.cartridge == cartridge
+      and situation.now > request.asked_at + situation.waiting_limit
+  }
+
+  waiting = queue.waiting_on(cartridge)
+  (waiting.any(request => situation.is_overdue(request)), waiting.size)
 }

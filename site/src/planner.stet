@@ -90,6 +90,15 @@ pub fn next_read(
 ) -> TapeFile? {
   claim if result is some(file) { file.cartridge == cartridge }
 
+  // Nobody is left unread unless someone who has waited as long needs another cartridge loaded.
+  claim if result is none and situation.mounted.has(cartridge) {
+    every request in queue.requests {
+      request.file.cartridge != cartridge or any other in queue.requests {
+        other.asked_at <= request.asked_at and not situation.mounted.has(other.file.cartridge)
+      }
+    }
+  }
+
   match policy.order {
     :grouped => next_along_tape(queue, situation, cartridge, head)
     :arrival => next_in_line(queue, situation, cartridge, head)

@@ -82,6 +82,16 @@ pub fn Plant.apply(edit self, input: Input) {
 
   claim every id: DriveId { rules.reads_at_most((old @drives)[id], @drives[id], 0) }
 
+  // The only order that sends a cartridge away is the one to disable its drive.
+  claim every id: DriveId {
+    (was, now) = ((old @drives)[id], @drives[id])
+    if input == :set_enabled(id, false) {
+      not now.is_enabled
+    } else {
+      now.phase == was.phase and rules.is_keeping(now) == rules.is_keeping(was)
+    }
+  }
+
   match input {
     :ask(request) => @queue.add(request)
     :record(size) => @record(size)
@@ -110,6 +120,8 @@ pub fn Plant.tick(edit self) {
 
   // Once a request passes the waiting limit, no newer one gets a cartridge loaded ahead of it.
   claim rules.loads_fairly(old self, self)
+  claim rules.sends_away_fairly(old self, self)
+  claim @policy.justifies(@writers_wanted, old @buffer.fill, old @writers_wanted)
 
   // The clock runs, and only the operator changes the limit or switches a drive.
   claim @now == old @now + 1 and @policy == old @policy
@@ -121,10 +133,14 @@ pub fn Plant.tick(edit self) {
   for id in 0..drive_count {
     invariant drives_ran(start, self, 0, id)
 
+    spec so_far = self
     @run_drive(id)
+    proof one_more_turn(start, so_far, self, id)
   }
 
+  spec finish = self
   @now += 1
+  proof reasons_last(old self, self, start, finish)
 }
 
 pub fn Plant.situation(self) -> Situation {
@@ -132,6 +148,10 @@ pub fn Plant.situation(self) -> Situation {
   claim every cartridge: Cartridge {
     result.mounted.has(cartridge) == rules.is_mounted(self, cartridge)
   }
+
+  claim result.mounted.count(cartridge => cartridge >= archive_count)
+    == range_list(0, drive_count)
+      .count(id => rules.is_spare(self, id) and rules.is_keeping(@drives[id]))
 
   var mounted = List<Cartridge>()
   for id in 0..drive_count {

@@ -126,6 +126,30 @@ test "a popular cartridge can't keep the only drive from an overdue request" {
   expect plant.queue.waiting_on(8).is_empty()
 }
 
+test "newer requests don't send an overdue one's cartridge away, however pressing they are" {
+  policy = Policy { order: each(Order.all), priorities: [:low, :high, :normal, :normal] }
+  var plant = with_one_drive(policy: policy)
+  plant.apply(:ask(request(0, 9, at: -3000)))
+  run_until(edit plant, it => it.activity(0) == :reading)
+
+  // This file is behind the head, so the drive has to go back for it.
+  plant.apply(:ask(request(0, 2, at: -2000)))
+  for number in 1..=5 { plant.apply(:ask(request(8, number, at: -1999))) }
+  plant.apply(:set_rushed(8, true))
+  run_until(edit plant, it => it.queue.requests.is_empty())
+  expect loads(plant) == [0, 8]
+}
+
+test "an older request does send an overdue one's cartridge away" {
+  var plant = with_one_drive(policy: Policy { order: each(Order.all) })
+  plant.apply(:ask(request(0, 9, at: -3000)))
+  run_until(edit plant, it => it.activity(0) == :reading)
+  plant.apply(:ask(request(0, 2, at: -2000)))
+  plant.apply(:ask(request(8, 1, at: -2001)))
+  run_until(edit plant, it => it.queue.requests.is_empty())
+  expect loads(plant) == [0, 8, 0]
+}
+
 fn record(edit plant: Plant, runs: Int) {
   for _ in 0..runs { plant.apply(:record(50)) }
 }

@@ -43,7 +43,19 @@ pub fn Policy.write_levels(self) -> List<Int> {
   List.filled_by(drive_count, step => mark + (buffer_capacity - mark) * step / drive_count)
 }
 
+// Writing is a fair reason to stop reading, so no drive may be called to it without need. It's
+// only called once the buffer is at its level, and isn't kept once the buffer is drained.
+pub spec fn Policy.justifies(self, writers: Int, fill: Int, wanted_so_far: Int) -> Bool {
+  mark = buffer_capacity * @write_mark / 100
+  level = mark + (buffer_capacity - mark) * (writers - 1) / drive_count
+  writers <= 0
+    or (fill * 100 > buffer_capacity * drained_percent
+      and (writers <= wanted_so_far or fill >= level))
+}
+
 pub fn Policy.writers_wanted(self, fill: Int, wanted_so_far: Int) -> Int {
+  claim @justifies(result, fill, wanted_so_far)
+
   if fill * 100 <= buffer_capacity * drained_percent { return 0 }
   max(wanted_so_far, @write_levels().count(level => fill >= level))
 }

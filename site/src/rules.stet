@@ -1,7 +1,7 @@
 // What a second or an order may do to the plant, in terms of how it stood before and after. These
 // are only for claims, and they don't call the code that decides or carries out the work.
 import ./buffer { Run, gained_gigabyte, length_of }
-import ./catalog { Cartridge, DriveId, TapeFile, archive_count }
+import ./catalog { Cartridge, DriveId, TapeFile, archive_count, drive_count }
 import ./drive { Drive }
 import ./plant { Plant }
 import ./queue { Request, copies }
@@ -102,4 +102,53 @@ pub spec fn has_waited_longest(plant: Plant, cartridge: Cartridge) -> Bool {
       }
     }
   }
+}
+
+// A newer request is never why a cartridge is sent away while someone still wants it.
+pub spec fn sends_away_fairly(before: Plant, after: Plant) -> Bool {
+  every id: DriveId {
+    if is_keeping(before.drives[id]) and not is_keeping(after.drives[id]) {
+      every request in before.queue.requests {
+        if before.library.drives[id] == request.file.cartridge {
+          yields_to_older(before, after, request) or yields_to_writing(before, after, request)
+        }
+      }
+    }
+  }
+}
+
+// Someone who has waited at least as long needs another cartridge loaded.
+pub spec fn yields_to_older(before: Plant, after: Plant, request: Request) -> Bool {
+  any other in before.queue.requests {
+    other.asked_at <= request.asked_at
+      and other.file.cartridge != request.file.cartridge
+      and not is_mounted(after, other.file.cartridge)
+  }
+}
+
+// The buffer wants more drives than the readers have left it. If the request is past the limit,
+// each cartridge that goes on being read has one that's past it too.
+pub spec fn yields_to_writing(before: Plant, after: Plant, request: Request) -> Bool {
+  after.writers_wanted > spare_drives(before, after) and every id: DriveId {
+    if is_past_limit(before, request) and is_reader(after, id) {
+      any other in before.queue.requests {
+        after.library.drives[id] == other.file.cartridge and is_past_limit(before, other)
+      }
+    }
+  }
+}
+
+// How many enabled drives did no reading in this time.
+pub spec fn spare_drives(before: Plant, after: Plant) -> Int {
+  range_list(0, drive_count).count(id => is_spare(before, id) and is_spare(after, id))
+}
+
+pub spec fn is_spare(plant: Plant, id: Int) -> Bool {
+  0 <= id < drive_count and plant.drives[id].is_enabled and not is_reader(plant, id)
+}
+
+pub spec fn is_reader(plant: Plant, id: DriveId) -> Bool {
+  is_keeping(plant.drives[id])
+    and plant.library.drives[id] is some(cartridge)
+    and cartridge < archive_count
 }

@@ -101,3 +101,29 @@ test "each request waits from the second it's asked until all of its file has pa
 
   expect asked == asks.size and shift.plant.logbook.waits.count > 100
 }
+
+// This is where the waiting rule stops. Each of the four readers has an overdue request, and DE8
+// has the fewest.
+test "an overdue request's cartridge can give way to writing after newer ones were loaded" {
+  (de8, bo6, bo1) = (31, 13, 8)
+  asked_at = 2 * 3600 + 15 * 60 + 11
+  var shift = Shift(:record, Policy {})
+  shift.advance(2 * 3600 + 40 * 60 + 32)
+  expect shift.plant.logbook.entries.last()?.event == :gave_way(0, de8)
+  expect shift.plant.queue.waiting_on(de8).map(request => request.asked_at) == [asked_at]
+  for newer in [bo6, bo1] {
+    expect shift.plant.situation().mounted.has(newer) and shift.plant.is_overdue(newer)
+    expect shift.plant.queue.waiting_on(newer).all(request => request.asked_at > asked_at)
+  }
+
+  // From here it holds up newer loads again, so it's the next to be loaded for reading.
+  seen = shift.plant.logbook.entries.size
+  shift.advance(6 * 60)
+  loads = shift.plant.logbook.entries[seen..].filter_map(entry => {
+    if entry.event is :loaded(load) { load } else { none }
+  })
+
+  expect loads[0].purpose == :writing
+  expect loads.first_where(load => load.purpose != :writing)?.cartridge == de8
+  expect shift.plant.queue.waiting_on(de8).all(request => request.asked_at > asked_at)
+}

@@ -47,6 +47,7 @@ spec fn drives_ran(before: Plant, after: Plant, first: Int, end: Int) -> Bool {
         and (rules.is_keeping(was) or not rules.is_keeping(now))
         and (was.phase is not :threading(_) or rules.is_keeping(now))
     }
+    and rules.sends_away_fairly(before, after)
     and every request: Request {
       left = copies(queue.requests, request)
       left == copies(before.queue.requests, request)
@@ -59,4 +60,51 @@ spec fn drives_ran(before: Plant, after: Plant, first: Int, end: Int) -> Bool {
         first <= id < end and rules.wrote_to(before, after, id, cartridge)
       }
     }
+}
+
+proof fn one_more_turn(start: Plant, before: Plant, after: Plant, id: DriveId) {
+  require drives_ran(start, before, 0, id) and drives_ran(before, after, id, id + 1)
+  claim drives_ran(start, after, 0, id + 1)
+
+  prove every request in start.queue.requests {
+    if start.library.drives[id] == request.file.cartridge { before.queue.requests.has(request) }
+  } by {
+    prove copies(start.queue.requests, request) > 0
+  }
+
+  prove every request in before.queue.requests { start.queue.requests.has(request) } by {
+    prove copies(before.queue.requests, request) > 0
+  }
+
+  reasons_last(start, after, start, before)
+  reasons_last(start, after, before, after)
+}
+
+// A reason for sending a cartridge away between `from` and `to` is still one for the longer time
+// between `before` and `after`.
+proof fn reasons_last(before: Plant, after: Plant, from: Plant, to: Plant) {
+  require from.now == before.now and from.policy == before.policy
+  require to.writers_wanted == after.writers_wanted and to.library == after.library
+  require every request in from.queue.requests { before.queue.requests.has(request) }
+  require every id: DriveId {
+    rules.is_keeping(to.drives[id]) or not rules.is_keeping(after.drives[id])
+  }
+
+  require every id: DriveId {
+    if rules.is_spare(before, id) and rules.is_spare(after, id) {
+      rules.is_spare(from, id) and rules.is_spare(to, id)
+    }
+  }
+
+  claim every request: Request {
+    if rules.yields_to_older(from, to, request) { rules.yields_to_older(before, after, request) }
+  }
+
+  claim every request: Request {
+    if rules.yields_to_writing(from, to, request) {
+      rules.yields_to_writing(before, after, request)
+    }
+  }
+
+  prove rules.spare_drives(before, after) <= rules.spare_drives(from, to)
 }
