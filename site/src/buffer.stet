@@ -23,6 +23,7 @@ pub type Buffer {
   claim @fill == @runs.sum(run => run.size) and @fill <= buffer_capacity
   // New data leaves the buffer only after it's fully on tape.
   claim every run in @accepted { @runs.has(run) or is_on_tape(@tapes, run) }
+  claim every run in @runs { @accepted.has(run) }
   // No two runs are alike, so a copy of one can't pass for a copy of another.
   claim every at, run in @accepted { run.id == at }
   // Nothing is written past the end of a tape, or on a cartridge of old files.

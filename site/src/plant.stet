@@ -7,7 +7,7 @@ import ./drive { Drive, Transfer, threading_seconds }
 import ./library { Library }
 import ./logbook { Activity, Logbook, Refusal, Waits }
 import ./policy { Policy }
-import ./queue { Queue, Request, Situation, copies, differ_only_in_rush, operator_name }
+import ./queue { Queue, Request, Situation, copies, operator_name }
 import ./robot { Load, Robot }
 import ./rules
 
@@ -68,29 +68,7 @@ pub type Plant {
 pub fn Plant.new() -> Plant { Plant {} }
 
 pub fn Plant.apply(edit self, input: Input) {
-  // No order moves a cartridge, or takes anything out of the buffer.
-  claim identical(@library, old @library) and identical(@buffer.tapes, old @buffer.tapes)
-  claim every run in old @buffer.runs { @buffer.runs.has(run) }
-  claim every run in old @buffer.accepted { @buffer.accepted.has(run) }
-
-  // No order takes a request out of the queue, or changes when it was asked.
-  claim match input {
-    :ask(request) => is_permutation(@queue.requests, old @queue.requests + [request])
-    :set_rushed(_, _) => differ_only_in_rush(old @queue.requests, @queue.requests)
-    else => @queue.requests == old @queue.requests
-  }
-
-  claim every id: DriveId { rules.reads_at_most((old @drives)[id], @drives[id], 0) }
-
-  // The only order that sends a cartridge away is the one to disable its drive.
-  claim every id: DriveId {
-    (was, now) = ((old @drives)[id], @drives[id])
-    if input == :set_enabled(id, false) {
-      not now.is_enabled
-    } else {
-      now.phase == was.phase and rules.is_keeping(now) == rules.is_keeping(was)
-    }
-  }
+  claim rules.is_lawful_order(old self, input, self)
 
   match input {
     :ask(request) => @queue.add(request)
@@ -111,21 +89,7 @@ fn Plant.record(edit self, size: RunSize) {
 }
 
 pub fn Plant.tick(edit self) {
-  // The buffer goes on answering for every run that it has ever taken in.
-  claim @buffer.accepted == old @buffer.accepted
-
-  claim rules.writes_properly(old self, self)
-  claim rules.keeps_requests(old self, self)
-  claim every id: DriveId { rules.reads_at_most((old @drives)[id], @drives[id], 1) }
-
-  // Once a request passes the waiting limit, no newer one gets a cartridge loaded ahead of it.
-  claim rules.loads_fairly(old self, self)
-  claim rules.sends_away_fairly(old self, self)
-  claim @policy.justifies(@writers_wanted, old @buffer.fill, old @writers_wanted)
-
-  // The clock runs, and only the operator changes the limit or switches a drive.
-  claim @now == old @now + 1 and @policy == old @policy
-  claim every id: DriveId { @drives[id].is_enabled == (old @drives)[id].is_enabled }
+  claim rules.is_lawful_second(old self, self)
 
   @writers_wanted = @policy.writers_wanted(@buffer.fill, @writers_wanted)
   @run_robot()

@@ -1,10 +1,86 @@
 // What a second or an order may do to the plant, in terms of how it stood before and after. These
 // are only for claims, and they don't call the code that decides or carries out the work.
-import ./buffer { Run, gained_gigabyte, length_of }
+import ./buffer { Run, buffer_capacity, gained_gigabyte, length_of }
 import ./catalog { Cartridge, DriveId, TapeFile, archive_count, drive_count }
 import ./drive { Drive }
-import ./plant { Plant }
-import ./queue { Request, copies }
+import ./plant { Input, Plant }
+import ./queue { Request, copies, differ_only_in_rush }
+
+pub spec fn is_lawful_second(before: Plant, after: Plant) -> Bool {
+  // The buffer goes on answering for every run that it has ever taken in.
+  after.buffer.accepted == before.buffer.accepted
+    and writes_properly(before, after)
+    and keeps_requests(before, after)
+    and every id: DriveId { reads_at_most(before.drives[id], after.drives[id], 1) }
+    // Once a request passes the waiting limit, no newer one gets a cartridge loaded ahead of it.
+    and loads_fairly(before, after)
+    and sends_away_fairly(before, after)
+    and before.policy.justifies(after.writers_wanted, before.buffer.fill, before.writers_wanted)
+    and after.now == before.now + 1
+    and has_same_orders(before, after)
+}
+
+pub spec fn is_lawful_order(before: Plant, input: Input, after: Plant) -> Bool {
+  // No order moves a cartridge, writes to a tape or takes anything out of the buffer.
+  identical(after.library, before.library)
+    and identical(after.buffer.tapes, before.buffer.tapes)
+    and match input {
+      :record(size) if before.buffer.fill + size <= buffer_capacity => {
+        run = Run { id: before.buffer.accepted.size, size }
+        after.buffer.runs == before.buffer.runs + [run]
+          and after.buffer.accepted == before.buffer.accepted + [run]
+      }
+      else =>
+        after.buffer.runs == before.buffer.runs and after.buffer.accepted == before.buffer.accepted
+    }
+    // None takes a request out of the queue, or changes when it was asked.
+    and match input {
+      :ask(request) => is_permutation(after.queue.requests, before.queue.requests + [request])
+      :set_rushed(_, _) => differ_only_in_rush(before.queue.requests, after.queue.requests)
+      else => after.queue.requests == before.queue.requests
+    }
+    // The only one that sends a cartridge away is the one to disable its drive.
+    and every id: DriveId {
+      (was, now) = (before.drives[id], after.drives[id])
+      match input {
+        :set_enabled(switched, false) if switched == id => not now.is_enabled
+        :set_enabled(switched, true) if switched == id => now == Drive { ..was, is_enabled: true }
+        else => now == was
+      } and reads_at_most(was, now, 0)
+    }
+    and after.policy == (if input is :set_policy(policy) { policy } else { before.policy })
+    and after.writers_wanted == before.writers_wanted
+    and after.now == before.now
+}
+
+// These are the states that the plant has been in, and each came from the one before it by a
+// lawful second or a lawful order.
+pub spec fn is_history_of(states: [Plant], plant: Plant) -> Bool {
+  states.last() == plant and every at in 1..states.size { follows(states[at - 1], states[at]) }
+}
+
+// The history has only been added to.
+pub spec fn carries_on(was: [Plant], now: [Plant]) -> Bool {
+  was.size <= now.size and every at, state in was { now[at] == state }
+}
+
+// Some drive finished the file, in a second that led to one of the states from `first` on.
+pub spec fn was_read(states: [Plant], first: Int, file: TapeFile) -> Bool {
+  any at in max(first, 1)..states.size {
+    any id: DriveId { finished(states[at - 1], states[at], id, file) }
+  }
+}
+
+pub spec fn follows(before: Plant, after: Plant) -> Bool {
+  opaque
+  is_lawful_second(before, after) or any input: Input { is_lawful_order(before, input, after) }
+}
+
+// Only the operator changes the policy or switches a drive.
+pub spec fn has_same_orders(before: Plant, after: Plant) -> Bool {
+  after.policy == before.policy
+    and every id: DriveId { after.drives[id].is_enabled == before.drives[id].is_enabled }
+}
 
 // A tape changes only by a write.
 pub spec fn writes_properly(before: Plant, after: Plant) -> Bool {

@@ -24,7 +24,8 @@ const early_visitors = 9
 // In each hour the beam runs for this long, and then the ring is refilled.
 const beam_seconds = 45 * 60
 
-pub data Arrival { at: Int, input: Input }
+// The outside world brings work, and gives no orders.
+pub data Arrival { at: Int, input: Input } where input is :ask(_) | :record(_)
 
 pub fn is_beam_on(now: Int) -> Bool { now % 3600 < beam_seconds }
 

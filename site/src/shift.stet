@@ -2,6 +2,7 @@
 // first come, first served, to show what the schedule is worth.
 import ./plant { Input, Plant }
 import ./policy { Policy }
+import ./rules { carries_on, has_same_orders, is_history_of, is_lawful_order }
 import ./scenario { Arrival, Scenario, shift_seconds }
 
 const sample_seconds = 20
@@ -17,7 +18,20 @@ pub type Shift {
 
   // What's still to arrive, with the next one last.
   upcoming: List<Arrival>,
+
+  // Every state that each plant has been in. These are only for the claims, and aren't stored.
+  history: ProofOnly<List<Plant>> = proof_only([Plant()]),
+  rival_history: ProofOnly<List<Plant>> = proof_only([Plant()]),
 }
+  // Whatever a method does to a plant is a series of seconds and orders that each keep the rules.
+  claim is_history_of(@history, @plant) and is_history_of(@rival_history, @rival)
+  claim every method {
+    carries_on(old @history, @history) and carries_on(old @rival_history, @rival_history)
+  }
+  // However far the shift goes, it forgets no run. So each one is in the buffer or fully on tape.
+  claim every method {
+    @plant.buffer.accepted.starts_with(old @plant.buffer.accepted)
+  }
 
 pub fn Shift.new(scenario: Scenario, policy: Policy) -> Shift {
   var shift = Shift { scenario, upcoming: scenario.arrivals().reversed() }
@@ -29,6 +43,8 @@ pub fn Shift.new(scenario: Scenario, policy: Policy) -> Shift {
 pub fn Shift.is_over(self) -> Bool { @plant.now >= shift_seconds }
 
 pub fn Shift.apply(edit self, input: Input) {
+  claim is_lawful_order(old @plant, input, @plant)
+
   @plant.apply(input)
   @rival.apply(
     if input is :set_policy(policy) {
@@ -37,17 +53,39 @@ pub fn Shift.apply(edit self, input: Input) {
       input
     }
   )
+
+  @history = proof_only(@history + [@plant])
+  @rival_history = proof_only(@rival_history + [@rival])
 }
 
 pub fn Shift.advance(edit self, seconds: Int) {
+  claim @plant.now == old @plant.now + max(0, min(seconds, shift_seconds - old @plant.now))
+  claim has_same_orders(old @plant, @plant)
+
+  // However many seconds go by at once, nobody loses their place without getting their file.
+  claim every request in old @plant.queue.requests {
+    @plant.queue.requests.has(request) or rules.was_read(@history, old @history.size, request.file)
+  }
+
   for _ in 0..min(seconds, shift_seconds - @plant.now) {
-    @plant.tick()
-    @rival.tick()
+    @tick()
     @receive_arrivals()
   }
 }
 
+fn Shift.tick(edit self) {
+  claim rules.is_lawful_second(old @plant, @plant) and @history == old @history + [@plant]
+
+  @plant.tick()
+  @rival.tick()
+  @history = proof_only(@history + [@plant])
+  @rival_history = proof_only(@rival_history + [@rival])
+}
+
 fn Shift.receive_arrivals(edit self) {
+  claim @plant.now == old @plant.now and has_same_orders(old @plant, @plant)
+  claim every request in old @plant.queue.requests { @plant.queue.requests.has(request) }
+
   now = @plant.now
   while @upcoming.last()?.at == now and @upcoming.pop() is some(arrival) { @apply(arrival.input) }
   if now % sample_seconds == 0 {

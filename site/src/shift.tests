@@ -36,6 +36,22 @@ test "a record beam fills several cartridges, and none past the end of its tape"
   }
 }
 
+test "a shift turns out the same however many seconds go by at once" {
+  var stepped = Shift(:record, Policy {})
+  for _ in 0..shift_seconds { stepped.advance(1) }
+  skipped = played(:record)
+  expect stepped.plant == skipped.plant and stepped.rival == skipped.rival
+  expect stepped.samples == skipped.samples
+}
+
+test "each run that the accelerator makes is taken in or counted as lost" {
+  shift = played(:record, policy: Policy { write_mark: 90 })
+  made = Scenario.record.arrivals().sum(it => if it.input is :record(size) { size } else { 0 })
+  for buffer in [shift.plant.buffer, shift.rival.buffer] {
+    expect buffer.accepted.sum(run => run.size) + buffer.lost == made
+  }
+}
+
 test "the rival gets the same work and orders, so it ties with first come, first served" {
   var shift = Shift(:ordinary, Policy { order: :arrival, write_mark: 60 })
   shift.advance(500)
