@@ -1,5 +1,5 @@
 import test_tabs { css }
-import ./pages { open_paused, play_for, untouched_shift }
+import ./pages { now_on, open_paused, play_for, untouched_shift }
 
 with test_tabs
 
@@ -38,6 +38,20 @@ test "the operator can ask for a file once, and is told when it arrives" {
   // The robot makes two trips of eleven seconds, and the file is at the start of the tape.
   took = wording.wait(11 + 11 + 20 + files_on(17)[0].size)
   expect tab.has_text(css(".toast"), "Your file CA2/01 arrived after {took}.")
+}
+
+test "the operator's wait counts from when they ask, and not from the start of the shift" {
+  tab = open_paused()
+  for number in 1..=4 { tab.click("Drive {number} enabled") }
+  play_for(tab, 30)
+  asked_at = now_on(tab)
+  tab.click("Cartridge CA2")
+  tab.click("Request CA2/01")
+  tab.click("Close")
+  tab.click("Rush CA2")
+  play_for(tab, 10)
+  expect tab.texts(css(".load-order .tag"))[0] == "CA2"
+  expect tab.texts(css(".load-order .waited"))[0] == wording.wait(now_on(tab) - asked_at)
 }
 
 test "a cartridge for new data says how much is on it" {

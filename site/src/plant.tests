@@ -245,6 +245,7 @@ test "when the blank tape runs out, the data stays in the buffer and reading goe
 type Move =
   | ask_for(u8, u8)
   | fill(u8)
+  | fill_with(RunSize)
   | toggle(DriveId)
   | rush(u8)
   | choose(Order, LimitMinutes, BatchSize, WriteMark)
@@ -256,6 +257,7 @@ fn play(edit plant: Plant, move: Move) {
       plant.apply(:ask(request(Int(cartridge % 32), Int(number % 20) + 1, at: plant.now)))
     }
     :fill(runs) => record(edit plant, Int(runs % 10))
+    :fill_with(size) => for _ in 0..10 { plant.apply(:record(size)) }
     :toggle(id) => plant.apply(:set_enabled(id, not plant.drives[id].is_enabled))
     :rush(cartridge) => plant.apply(:set_rushed(Int(cartridge % 32), true))
     :choose(order, limit_minutes, smallest_batch, write_mark) => {
