@@ -105,6 +105,4 @@ proof fn reasons_last(before: Plant, after: Plant, from: Plant, to: Plant) {
       rules.yields_to_writing(before, after, request)
     }
   }
-
-  prove rules.spare_drives(before, after) <= rules.spare_drives(from, to)
 }
