@@ -46,6 +46,7 @@ pub fn next_step(plant: Plant, id: DriveId) -> Step {
     plant.library.drives[id] == file.cartridge and position == file.start
   }
 
+  // A drive doesn't sit on a cartridge that's wanted, or give one up without a fair reason.
   claim if result is not :begin(_, _) and plant.drives[id].phase == :ready {
     every request in plant.queue.requests {
       if plant.library.drives[id] == request.file.cartridge {

@@ -17,11 +17,13 @@ pub type Library {
         + (if @gripper == cartridge { 1 } else { 0 })
       == 1
   }
+  // So no two drives hold the same one.
   claim every id: DriveId {
     every other: DriveId {
       other == id or @drives[id] is none or @drives[id] != @drives[other]
     }
   }
+  // A cartridge only ever goes back to its own slot.
   claim every slot: Cartridge { @slots[slot] is none or @slots[slot] == slot }
 
 pub fn Library.new() -> Library {

@@ -113,6 +113,7 @@ pub fn Plant.situation(self) -> Situation {
     result.mounted.has(cartridge) == rules.is_mounted(self, cartridge)
   }
 
+  // Each writer is counted once, so none seems to be missing when it isn't.
   claim result.mounted.count(cartridge => cartridge >= archive_count)
     == range_list(0, drive_count)
       .count(id => rules.is_spare(self, id) and rules.is_keeping(@drives[id]))

@@ -34,6 +34,8 @@ pub type Shift {
   }
 
 pub fn Shift.new(scenario: Scenario, policy: Policy) -> Shift {
+  claim result.plant.now == 0 and result.plant.policy == policy
+
   var shift = Shift { scenario, upcoming: scenario.arrivals().reversed() }
   shift.apply(:set_policy(policy))
   shift.receive_arrivals()

@@ -62,6 +62,7 @@ spec fn drives_ran(before: Plant, after: Plant, first: Int, end: Int) -> Bool {
     }
 }
 
+// One drive's turn doesn't undo what's known of the turns before it.
 proof fn one_more_turn(start: Plant, before: Plant, after: Plant, id: DriveId) {
   require drives_ran(start, before, 0, id) and drives_ran(before, after, id, id + 1)
   claim drives_ran(start, after, 0, id + 1)
