@@ -197,6 +197,40 @@ test "a reader with an overdue request keeps its drive while another can give wa
   expect not plant.logbook.entries.any(entry => entry.event == :gave_way(0, 8))
 }
 
+fn given_up(plant: Plant) -> List<Cartridge> {
+  plant.logbook.entries.filter_map(entry => if entry.event is :gave_way(_, cartridge) {
+    cartridge
+  } else {
+    none
+  })
+}
+
+test "of two overdue readers the newer gives way to writing, however many requests it has" {
+  var plant = Plant { policy: Policy { order: each(Order.all) } }
+  for id in 2..drive_count { plant.apply(:set_enabled(id, false)) }
+  for number in 1..=4 { plant.apply(:ask(request(0, number, at: -2000))) }
+  for number in 1..=each(2, 9) { plant.apply(:ask(request(8, number, at: -1999))) }
+  run_until(edit plant, it => it.activity(1) == :reading)
+  record(edit plant, 12)
+  run_until(edit plant, it => it.library.drives.has(32))
+  expect given_up(plant) == [8]
+}
+
+test "newer requests don't break a tie between overdue readers" {
+  var plant = Plant()
+  for id in 2..drive_count { plant.apply(:set_enabled(id, false)) }
+  for cartridge in [0, 8] {
+    for number in 1..=4 { plant.apply(:ask(request(cartridge, number, at: -2000))) }
+  }
+
+  run_until(edit plant, it => it.activity(1) == :reading)
+  popular = each(0, 8)
+  for number in 5..=9 { plant.apply(:ask(request(popular, number, at: plant.now))) }
+  record(edit plant, 12)
+  run_until(edit plant, it => it.library.drives.has(32))
+  expect given_up(plant) == [0]
+}
+
 test "a run whose drive is disabled stays in the buffer, and is written again from its start" {
   var plant = Plant()
   record(edit plant, 12)

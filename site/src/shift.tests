@@ -118,28 +118,23 @@ test "each request waits from the second it's asked until all of its file has pa
   expect asked == asks.size and shift.plant.logbook.waits.count > 100
 }
 
-// This is where the waiting rule stops. Each of the four readers has an overdue request, and DE8
-// has the fewest.
-test "an overdue request's cartridge can give way to writing after newer ones were loaded" {
+// The buffer calls for a writer while each of the four readers has an overdue request. DE8 has the
+// fewest requests, but BO6 and BO1 were loaded after it for newer ones.
+test "an overdue request's cartridge doesn't give way to writing while newer ones stay" {
   (de8, bo6, bo1) = (31, 13, 8)
   asked_at = 2 * 3600 + 15 * 60 + 11
   var shift = Shift(:record, Policy {})
-  shift.advance(2 * 3600 + 40 * 60 + 32)
-  expect shift.plant.logbook.entries.last()?.event == :gave_way(0, de8)
-  expect shift.plant.queue.waiting_on(de8).map(request => request.asked_at) == [asked_at]
+  shift.advance(2 * 3600 + 38 * 60 + 30)
   for newer in [bo6, bo1] {
     expect shift.plant.situation().mounted.has(newer) and shift.plant.is_overdue(newer)
     expect shift.plant.queue.waiting_on(newer).all(request => request.asked_at > asked_at)
   }
 
-  // From here it holds up newer loads again, so it's the next to be loaded for reading.
   seen = shift.plant.logbook.entries.size
-  shift.advance(6 * 60)
-  loads = shift.plant.logbook.entries[seen..].filter_map(entry => {
-    if entry.event is :loaded(load) { load } else { none }
-  })
+  while shift.plant.queue.waiting_on(de8).any(request => request.asked_at == asked_at) {
+    expect shift.plant.situation().mounted.has(de8) and not shift.is_over()
+    shift.advance(1)
+  }
 
-  expect loads[0].purpose == :writing
-  expect loads.first_where(load => load.purpose != :writing)?.cartridge == de8
-  expect shift.plant.queue.waiting_on(de8).all(request => request.asked_at > asked_at)
+  expect shift.plant.logbook.entries[seen..].any(entry => entry.event is :gave_way(_, _))
 }
