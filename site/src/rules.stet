@@ -203,12 +203,12 @@ pub spec fn yields_to_older(before: Plant, after: Plant, request: Request) -> Bo
 }
 
 // The buffer wants more drives than the readers have left it. If the request is past the limit,
-// each cartridge that goes on being read has one that's past it too.
+// each cartridge that goes on being read has one that's at least as old.
 pub spec fn yields_to_writing(before: Plant, after: Plant, request: Request) -> Bool {
   after.writers_wanted > spare_drives(before, after) and every id: DriveId {
     if is_past_limit(before, request) and is_reader(after, id) {
       any other in before.queue.requests {
-        after.library.drives[id] == other.file.cartridge and is_past_limit(before, other)
+        after.library.drives[id] == other.file.cartridge and other.asked_at <= request.asked_at
       }
     }
   }
