@@ -98,7 +98,7 @@ fn cartridge_to_write(plant: Plant) -> Cartridge? {
 }
 
 // If the buffer needs more drives than are free or about to be, one has to stop reading. That's
-// the one with the fewest requests, and one with an overdue request only if there's no other.
+// the one with the least demand.
 fn cartridge_to_give_up(plant: Plant) -> Cartridge? {
   claim every request in plant.queue.requests {
     if result == request.file.cartridge { rules.yields_to_writing(plant, plant, request) }
@@ -118,13 +118,27 @@ fn cartridge_to_give_up(plant: Plant) -> Cartridge? {
   readers.min_by(cartridge => demand(plant.queue, situation, cartridge))
 }
 
-// Whether anyone who is waiting for the cartridge is overdue, and how many are waiting.
+// An overdue cartridge outranks the rest, and then only its longest wait counts, so that newer
+// requests can't tip the choice. The rest go by how many are waiting.
 fn demand(queue: Queue, situation: Situation, cartridge: Cartridge) -> (Bool, Int) {
-  claim result.0 == any request in queue.requests {
-    request.file.cartridge == cartridge
-      and situation.now > request.asked_at + situation.waiting_limit
+  claim every request in queue.requests {
+    waited = situation.now - request.asked_at
+    if request.file.cartridge == cartridge and waited > situation.waiting_limit {
+      result.0 and result.1 >= waited
+    }
   }
 
-  waiting = queue.waiting_on(cartridge)
-  (waiting.any(request => situation.is_overdue(request)), waiting.size)
+  claim if result.0 {
+    any request in queue.requests {
+      request.file.cartridge == cartridge
+        and result.1 == situation.now - request.asked_at
+        and result.1 > situation.waiting_limit
+    }
+  }
+
+  if queue.oldest_on(cartridge) is some(oldest) and situation.is_overdue(oldest) {
+    return (true, situation.now - oldest.asked_at)
+  }
+
+  (false, queue.waiting_on(cartridge).size)
 }
