@@ -264,6 +264,28 @@ test "with every drive disabled the buffer overflows, and the log says so once" 
   expect plant.logbook.entries.count(entry => entry.event == :began_losing_data) == 1
 }
 
+test "no more readers give way than there are cartridges left to write to" {
+  var plant = Plant()
+  while plant.buffer.has_room(46) {
+    if plant.buffer.fill < 600 { record(edit plant, 1) }
+    plant.tick()
+  }
+
+  run_until(edit plant, it => it.library == Library())
+  for cartridge in 0..drive_count {
+    for number in 1..=9 {
+      plant.apply(:ask(request(cartridge, number, at: plant.now - 2000)))
+    }
+  }
+
+  // The buffer calls for all four drives, but only the last cartridge has room.
+  run_until(edit plant, it => it.activity(3) == :reading)
+  record(edit plant, 26)
+  run(edit plant, 300)
+  expect plant.writers_wanted == 4 and plant.library.drives.has(47)
+  expect given_up(plant).size == 1
+}
+
 test "when the blank tape runs out, the data stays in the buffer and reading goes on" {
   var plant = Plant()
   for _ in 0..14 {
