@@ -1,7 +1,9 @@
 // What a second or an order may do to the plant, in terms of how it stood before and after. These
 // are only for claims, and they don't call the code that decides or carries out the work.
-import ./buffer { Run, buffer_capacity, gained_gigabyte, length_of }
-import ./catalog { Cartridge, DriveId, TapeFile, archive_count, drive_count }
+import ./buffer { Run, buffer_capacity, gained_gigabyte, largest_run, length_of }
+import ./catalog {
+  Cartridge, DriveId, TapeFile, archive_count, cartridge_count, drive_count, tape_length,
+}
 import ./drive { Drive }
 import ./plant { Input, Plant }
 import ./queue { Request, copies, differ_only_in_rush }
@@ -202,16 +204,23 @@ pub spec fn yields_to_older(before: Plant, after: Plant, request: Request) -> Bo
   }
 }
 
-// The buffer wants more drives than the readers have left it. If the request is past the limit,
-// each cartridge that goes on being read has one that's at least as old.
+// The buffer wants more drives than the readers have left it, and has a tape for one more. If the
+// request is past the limit, each cartridge that goes on being read has one that's at least as old.
 pub spec fn yields_to_writing(before: Plant, after: Plant, request: Request) -> Bool {
-  after.writers_wanted > spare_drives(before, after) and every id: DriveId {
-    if is_past_limit(before, request) and is_reader(after, id) {
-      any other in before.queue.requests {
-        after.library.drives[id] == other.file.cartridge and other.asked_at <= request.asked_at
+  min(after.writers_wanted, usable_tapes(before)) > spare_drives(before, after)
+    and every id: DriveId {
+      if is_past_limit(before, request) and is_reader(after, id) {
+        any other in before.queue.requests {
+          after.library.drives[id] == other.file.cartridge and other.asked_at <= request.asked_at
+        }
       }
     }
-  }
+}
+
+// How many cartridges for new data could still take a run of any size.
+pub spec fn usable_tapes(plant: Plant) -> Int {
+  range_list(archive_count, cartridge_count)
+    .count(cartridge => length_of(plant.buffer.tapes[cartridge]) + largest_run <= tape_length)
 }
 
 // How many enabled drives did no reading in this time.

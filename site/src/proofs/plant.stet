@@ -39,6 +39,9 @@ spec fn drives_ran(before: Plant, after: Plant, first: Int, end: Int) -> Bool {
   identical(after, Plant { ..before, drives, queue, buffer, logbook })
     and buffer.accepted == before.buffer.accepted
     and every run in buffer.runs { before.buffer.runs.has(run) }
+    and every cartridge: Cartridge {
+      length_of(buffer.tapes[cartridge]) >= length_of(before.buffer.tapes[cartridge])
+    }
     and every id: DriveId { first <= id < end or drives[id] == before.drives[id] }
     and every id: DriveId {
       (was, now) = (before.drives[id], drives[id])
@@ -87,6 +90,10 @@ proof fn reasons_last(before: Plant, after: Plant, from: Plant, to: Plant) {
   require from.now == before.now and from.policy == before.policy
   require to.writers_wanted == after.writers_wanted and to.library == after.library
   require every request in from.queue.requests { before.queue.requests.has(request) }
+  require every cartridge: Cartridge {
+    length_of(from.buffer.tapes[cartridge]) >= length_of(before.buffer.tapes[cartridge])
+  }
+
   require every id: DriveId {
     rules.is_keeping(to.drives[id]) or not rules.is_keeping(after.drives[id])
   }
