@@ -102,13 +102,17 @@ pub fn Buffer.has_room(self, cartridge: Cartridge) -> Bool {
   @used(cartridge) + largest_run <= tape_length
 }
 
-pub fn Buffer.has_tape_left(self) -> Bool {
+// How many cartridges can still be written to.
+pub fn Buffer.usable_tapes(self) -> Int {
+  var usable = 0
   for cartridge in archive_count..cartridge_count {
-    if @has_room(cartridge) { return true }
+    if @has_room(cartridge) { usable += 1 }
   }
 
-  false
+  usable
 }
+
+pub fn Buffer.has_tape_left(self) -> Bool { @usable_tapes() > 0 }
 
 // Writes the run's next gigabyte at the end of the tape. If that was its last, the run leaves the
 // buffer and this returns true. A copy that was broken off stays on its tape as dead space.

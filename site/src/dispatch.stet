@@ -30,7 +30,7 @@ pub fn next_errand(plant: Plant) -> (Errand, Place)? {
 // Writing comes before reading, since a reader can wait and the accelerator can't.
 fn next_load(plant: Plant) -> Load? {
   id = try plant.drives.find_where(drive => drive.is_enabled and drive.phase == :empty)
-  if writers_missing(plant) > 0 and cartridge_to_write(plant) is some(cartridge) {
+  if plant.writers_wanted > writer_count(plant) and cartridge_to_write(plant) is some(cartridge) {
     return Load { cartridge, drive: id, purpose: :writing }
   }
 
@@ -84,9 +84,8 @@ fn next_write(plant: Plant, cartridge: Cartridge) -> Step {
   :begin(:write_run(run), plant.buffer.used(cartridge))
 }
 
-fn writers_missing(plant: Plant) -> Int {
-  writing = plant.situation().mounted.count(cartridge => not is_archive(cartridge))
-  plant.writers_wanted - writing
+fn writer_count(plant: Plant) -> Int {
+  plant.situation().mounted.count(cartridge => not is_archive(cartridge))
 }
 
 fn cartridge_to_write(plant: Plant) -> Cartridge? {
@@ -104,9 +103,11 @@ fn cartridge_to_give_up(plant: Plant) -> Cartridge? {
     if result == request.file.cartridge { rules.yields_to_writing(plant, plant, request) }
   }
 
+  // A drive is no use to the buffer without a tape to write to.
+  needed = min(plant.writers_wanted, plant.buffer.usable_tapes())
   free = plant.drives.count(drive => drive.is_enabled and not drive.is_working())
-  if writers_missing(plant) <= free or cartridge_to_write(plant) is none { return none }
-  prove plant.writers_wanted > rules.spare_drives(plant, plant)
+  if needed <= writer_count(plant) + free or cartridge_to_write(plant) is none { return none }
+  prove needed > rules.spare_drives(plant, plant)
   situation = plant.situation()
   readers = situation.mounted.filter(is_archive)
   prove every id: DriveId {
