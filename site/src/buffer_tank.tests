@@ -26,6 +26,18 @@ test "with every drive disabled, the page warns that data is being lost" {
   expect tab.texts(css(".beam")) == ["Beam off"]
 }
 
+test "the warning ends once the buffer has drained, even with the beam off" {
+  set_time_limit(120s)
+  tab = open_paused()
+  for number in 1..=4 { tab.click("Drive {number} enabled") }
+  play_for(tab, 2700)
+  expect tab.is_visible("Full, and losing data") and tab.count(css(".losing")) == 1
+  for number in 1..=4 { tab.click("Drive {number} enabled") }
+  play_for(tab, 500)
+  expect tab.texts(css(".beam")) == ["Beam off"] and tab.count(css(".run")) < 10
+  expect not tab.is_visible("Full, and losing data") and tab.count(css(".losing")) == 0
+}
+
 test "the lines on the tank follow the operator's mark" {
   tab = open_paused()
   tab.type("Start writing at", "20")
