@@ -1,6 +1,6 @@
 // The whole installation, a second at a time. What to do next is decided in dispatch.stet, and
 // this file carries it out.
-import ./buffer { Buffer, RunSize, fits, length_of }
+import ./buffer { Buffer, RunSize, buffer_capacity, fits, largest_run, length_of }
 import ./catalog { Cartridge, DriveId, TapeFile, archive_count, drive_count, is_archive }
 import ./dispatch
 import ./drive { Drive, Transfer, threading_seconds }
@@ -64,6 +64,8 @@ pub type Plant {
         }
     }
   }
+  // The warning is only up while the next run could really be lost.
+  claim if @is_losing_data { @buffer.fill + largest_run > buffer_capacity }
 
 pub fn Plant.new() -> Plant { Plant {} }
 
@@ -83,6 +85,8 @@ pub fn Plant.apply(edit self, input: Input) {
 }
 
 fn Plant.record(edit self, size: RunSize) {
+  claim @is_losing_data == (@buffer.lost > old @buffer.lost)
+
   is_lost = not @buffer.accept(size)
   if is_lost and not @is_losing_data { @logbook.note(@now, :began_losing_data) }
   @is_losing_data = is_lost
