@@ -226,6 +226,7 @@ fn Plant.move_tape(edit self, id: DriveId) {
     }
     some(:write_run(run)) => {
       if @buffer.write_gigabyte(@library.cartridge_in(id), run) { @drives[id].phase = :ready }
+      if @buffer.fill + largest_run <= buffer_capacity { @is_losing_data = false }
     }
     none => {}
   }

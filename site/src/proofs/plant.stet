@@ -35,8 +35,8 @@ spec fn robot_ran(before: Plant, after: Plant) -> Bool {
 
 // Each of the drives in `first..end` has had its turn, and the others haven't.
 spec fn drives_ran(before: Plant, after: Plant, first: Int, end: Int) -> Bool {
-  Plant { drives, queue, buffer, logbook, .. } = after
-  identical(after, Plant { ..before, drives, queue, buffer, logbook })
+  Plant { drives, queue, buffer, logbook, is_losing_data, .. } = after
+  identical(after, Plant { ..before, drives, queue, buffer, logbook, is_losing_data })
     and buffer.accepted == before.buffer.accepted
     and every run in buffer.runs { before.buffer.runs.has(run) }
     and every cartridge: Cartridge {
