@@ -19,3 +19,16 @@ test "a copy that's broken off turns into dead space" {
   plant.apply(:set_enabled(0, false))
   expect marks_on(plant, 32) == [whole, Mark { start: 50, size: 20, kind: :dead }]
 }
+
+test "dead space stays dead when its cartridge is loaded again" {
+  var plant = Plant()
+  for _ in 0..12 { plant.apply(:record(50)) }
+  while plant.buffer.used(32) < 20 { plant.tick() }
+  plant.apply(:set_enabled(0, false))
+  while plant.buffer.fill > 550 { plant.tick() }
+
+  // The run is now whole on the second cartridge, and the first comes back for other runs.
+  plant.apply(:set_enabled(1, false))
+  while not plant.situation().mounted.has(32) { plant.tick() }
+  expect marks_on(plant, 32) == [Mark { start: 0, size: 20, kind: :dead }]
+}
