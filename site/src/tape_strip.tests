@@ -1,3 +1,4 @@
+import ./catalog { DriveId, archive_count, cartridge_count }
 import ./helpers { request }
 
 test "a file is marked once, as overdue if anyone who wants it is" {
@@ -31,4 +32,42 @@ test "dead space stays dead when its cartridge is loaded again" {
   plant.apply(:set_enabled(1, false))
   while not plant.situation().mounted.has(32) { plant.tick() }
   expect marks_on(plant, 32) == [Mark { start: 0, size: 20, kind: :dead }]
+}
+
+fn drawn_as_written(plant: Plant) -> Int {
+  var drawn = 0
+  for cartridge in archive_count..cartridge_count {
+    drawn += marks_on(plant, cartridge)
+      .sum(mark => if mark.kind == :written { mark.size } else { 0 })
+  }
+
+  drawn
+}
+
+// What has left the buffer, and what the drives have copied of the runs that they're on.
+fn really_written(plant: Plant) -> Int {
+  var written = plant.buffer.accepted.sum(run => run.size) - plant.buffer.fill
+  for id, drive in plant.drives {
+    if drive.transfer() is some(:write_run(run)) {
+      written += plant.buffer.written_at_end(plant.cartridge_in(id), run)
+    }
+  }
+
+  written
+}
+
+test "whichever drives are switched, the strips show just what's been written" (
+  switches: List<(DriveId, u8)>,
+) {
+  set_time_limit(120s)
+  var plant = Plant()
+  for (id, seconds) in switches {
+    while plant.buffer.fill < 900 { plant.apply(:record(50)) }
+    for _ in 0..seconds / 10 {
+      for _ in 0..10 { plant.tick() }
+      expect drawn_as_written(plant) == really_written(plant)
+    }
+
+    plant.apply(:set_enabled(id, not plant.drives[id].is_enabled))
+  }
 }
