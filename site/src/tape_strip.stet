@@ -1,5 +1,6 @@
 // A cartridge's tape laid out flat, with the stretches that matter marked on it.
 import ./catalog { Cartridge, tape_length }
+import ./drive { Transfer }
 import ./plant { Plant }
 import ./station
 
@@ -27,8 +28,14 @@ fn requested_marks(plant: Plant, cartridge: Cartridge) -> List<Mark> {
 fn written_marks(plant: Plant, cartridge: Cartridge) -> List<Mark> {
   var marks = List<Mark>(), start = 0
   tape = plant.buffer.tapes[cartridge]
+  transfer = if plant.library.drives.find(cartridge) is some(id) {
+    plant.drives[id].transfer()
+  } else {
+    none
+  }
+
   for at, extent in tape {
-    is_growing = at == tape.size - 1 and plant.situation().mounted.has(cartridge)
+    is_growing = at == tape.size - 1 and transfer == Transfer.write_run(extent.run)
     kind: Kind = if extent.length == extent.run.size or is_growing { :written } else { :dead }
     marks.push(Mark { start, size: extent.length, kind })
     start += extent.length
