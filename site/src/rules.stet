@@ -11,6 +11,7 @@ import ./queue { Request, copies, differ_only_in_rush }
 pub spec fn is_lawful_second(before: Plant, after: Plant) -> Bool {
   // The buffer goes on answering for every run that it has ever taken in.
   after.buffer.accepted == before.buffer.accepted
+    and unloads_properly(before, after)
     and writes_properly(before, after)
     and keeps_requests(before, after)
     and every id: DriveId { reads_at_most(before.drives[id], after.drives[id], 1) }
@@ -82,6 +83,15 @@ pub spec fn follows(before: Plant, after: Plant) -> Bool {
 pub spec fn has_same_orders(before: Plant, after: Plant) -> Bool {
   after.policy == before.policy
     and every id: DriveId { after.drives[id].is_enabled == before.drives[id].is_enabled }
+}
+
+// A cartridge stays in its drive until it's been ejected, and no other is put in on top of it.
+pub spec fn unloads_properly(before: Plant, after: Plant) -> Bool {
+  every id: DriveId {
+    if before.library.drives[id] is some(cartridge) and after.library.drives[id] != cartridge {
+      before.drives[id].phase == :ejected and after.library.drives[id] is none
+    }
+  }
 }
 
 // A tape changes only by a write.
