@@ -27,6 +27,20 @@ pub fn play_for(tab: BrowserTab, seconds: Int) {
   tab.click("Pause")
 }
 
+// Plays to exactly this second of the shift, slowing down as it gets near, and pauses there.
+pub fn play_until(tab: BrowserTab, second: Int) {
+  tab.click("Play")
+  for (speed, frame_rate) in [(500, 4), (100, 4), (20, 4), (5, 8)] {
+    tab.click("{speed}×")
+    tab.set_frame_rate(frame_rate)
+    while now_on(tab) + speed.ceil_div(frame_rate) <= second { wait(1s / frame_rate) }
+  }
+
+  tab.click("Pause")
+  tab.set_frame_rate(4)
+  expect now_on(tab) == second
+}
+
 // What the page should be showing if the operator hasn't touched anything but the clock.
 pub fn untouched_shift(tab: BrowserTab) -> Shift {
   var expected = Shift(Scenario.ordinary, Policy {})

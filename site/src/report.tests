@@ -1,5 +1,5 @@
-import test_tabs { css, wait }
-import ./pages { now_on, open_paused, play_for, untouched_shift }
+import test_tabs { BrowserTab, css, wait }
+import ./pages { now_on, open_paused, play_for, play_until, untouched_shift }
 import ./plant { Plant }
 
 with test_tabs
@@ -82,4 +82,72 @@ test "a shift with every drive disabled has no share to report" {
 
   // Nobody was answered, so those who were there at the start have waited all shift.
   expect tab.texts(css(".tries td"))[3] == "3h 00m"
+}
+
+// Skips to the end, and reads the try's orders, its average wait and its loads from the report.
+fn finish(tab: BrowserTab) -> (Text, Text, Text) {
+  tab.click("Skip to the end")
+  cells = tab.texts(css(".tries td"))
+  (tab.texts(css(".tries small"))[0], cells[2], cells[4])
+}
+
+test "a try is named by the orders that ran longest, and the next starts with the last ones" {
+  set_time_limit(120s)
+  tab = open_paused()
+  tab.click("First come")
+  play_until(tab, 175 * 60)
+  tab.click("Reset")
+  expect finish(tab)
+    == ("first come, limit 20 min, write at 40%, for 175 of 180 min", "19m 18s", "137")
+  tab.click("Try other orders")
+  expect finish(tab) == ("batch 1, limit 20 min, write at 40%", "7m 58s", "120")
+}
+
+test "a try names each experiment that isn't on Normal, unless it's read first come" {
+  tab = open_paused()
+  tab.click("Delphi: Low")
+  tab.click("Argus: High")
+  expect finish(tab)
+    == ("batch 1, Argus high, Delphi low, limit 20 min, write at 40%", "7m 57s", "118")
+  tab.click("Try other orders")
+  tab.click("First come")
+  expect finish(tab).0 == "first come, limit 20 min, write at 40%"
+}
+
+test "separate stretches of the same orders add up" {
+  set_time_limit(120s)
+  tab = open_paused()
+  for (minute, batch) in [(50, "4"), (120, "6"), (150, "1")] {
+    play_until(tab, minute * 60)
+    tab.type("Smallest batch", batch)
+  }
+
+  expect finish(tab).0 == "batch 1, limit 20 min, write at 40%, for 80 of 180 min"
+}
+
+test "a tie goes to the orders that ran first" {
+  set_time_limit(120s)
+  tab = open_paused()
+  tab.type("Smallest batch", "4")
+  play_until(tab, 90 * 60)
+  tab.type("Smallest batch", "1")
+  expect finish(tab).0 == "batch 4, limit 20 min, write at 40%, for 90 of 180 min"
+}
+
+test "orders that no second passed under count for nothing" {
+  set_time_limit(120s)
+  tab = open_paused()
+  play_until(tab, 3600)
+  tab.type("Waiting limit", "60")
+  tab.type("Waiting limit", "20")
+  expect finish(tab) == ("batch 1, limit 20 min, write at 40%", "7m 58s", "120")
+}
+
+test "one second of other orders is owned up to, before the time that drives were off" {
+  tab = open_paused()
+  tab.click("Drive 4 enabled")
+  play_until(tab, 1)
+  tab.type("Start writing at", "50")
+  expect finish(tab).0
+    == "batch 1, limit 20 min, write at 50%, for 179 of 180 min, drives off 180 min"
 }
