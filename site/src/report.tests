@@ -1,6 +1,8 @@
 import test_tabs { BrowserTab, css, wait }
 import ./pages { now_on, open_paused, play_for, play_until, untouched_shift }
 import ./plant { Plant }
+import ./policy { Policy }
+import ./shift { Shift }
 
 with test_tabs
 
@@ -150,4 +152,67 @@ test "one second of other orders is owned up to, before the time that drives wer
   tab.type("Start writing at", "50")
   expect finish(tab).0
     == "batch 1, limit 20 min, write at 50%, for 179 of 180 min, drives off 180 min"
+}
+
+// There are few of these, so that drawn ones come back. The last two are worded alike.
+const worded_orders: List<(Policy, Text)> = [
+  (Policy {}, "batch 1, limit 20 min, write at 40%"),
+  (Policy { smallest_batch: 4, write_mark: 60 }, "batch 4, limit 20 min, write at 60%"),
+  (
+    Policy { priorities: [:normal, :low, :high, :normal] },
+    "batch 1, Boreas low, Calypso high, limit 20 min, write at 40%",
+  ),
+  (Policy { order: :arrival, limit_minutes: 5 }, "first come, limit 5 min, write at 40%"),
+  (Policy { order: :arrival }, "first come, limit 20 min, write at 40%"),
+  (
+    Policy { order: :arrival, smallest_batch: 4, priorities: [:high, :normal, :normal, :low] },
+    "first come, limit 20 min, write at 40%",
+  ),
+]
+
+// Whole half hours make ties likely, and a stretch may be only a second long, or not even that.
+data Stretch { choice: Int, half_hours: Int, has_extra_second: Bool }
+  where 0 <= choice < 6 and 0 <= half_hours <= 3
+
+// This writes down the words for every second, and counts them at the end.
+fn check_name(stretches: [Stretch]) {
+  var shift = Shift(:ordinary, Policy {}), said = List<Text>(), words = copy worded_orders[0].1
+  for stretch in stretches {
+    if shift.is_over() { break }
+    shift.apply(:set_policy(worded_orders[stretch.choice].0))
+    words = worded_orders[stretch.choice].1
+    shift.advance(stretch.half_hours * 1800 + (if stretch.has_extra_second { 1 } else { 0 }))
+    while said.size < shift.plant.now { said.push(words) }
+  }
+
+  shift.advance(10_800)
+  while said.size < 10_800 { said.push(words) }
+  var name = "", most = 0
+  for candidate in Set.of(said) {
+    seconds = said.count(other => other == candidate)
+    if seconds > most { (name, most) = (copy candidate, seconds) }
+  }
+
+  if most < 10_800 { name.add(", for {most / 60} of 180 min") }
+  expect orders(outcome.of(shift)) == name
+}
+
+test "whenever the orders change, a try's name says which ran longest, and for how long" (
+  stretches: List<Stretch>,
+) {
+  set_time_limit(120s)
+  check_name(stretches)
+}
+
+test "orders that are worded alike add up, and those that never ran don't win a tie" {
+  stretches = each(
+    [(0, 2), (4, 1), (5, 2), (1, 1)],
+    [(4, 1), (5, 0), (5, 3), (4, 2)],
+    [(0, 0), (1, 0), (2, 3), (1, 3)],
+  )
+  check_name(stretches.map(((choice, half_hours)) => Stretch {
+    choice,
+    half_hours,
+    has_extra_second: false,
+  }))
 }
