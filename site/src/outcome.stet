@@ -16,13 +16,30 @@ pub data Score {
 
 pub Score is fields.Fields
 
-// The policy is the one that the shift ended with, and `seconds_off` adds up all the drives.
-pub data Outcome { scenario: Scenario, policy: Policy, seconds_off: Int, ours: Score, rival: Score }
+pub data Outcome {
+  scenario: Scenario,
+
+  // The policy that was in force for longest, and for how long.
+  policy: Policy,
+  seconds_in_force: Int,
+
+  // This adds up all the drives.
+  seconds_off: Int,
+  ours: Score,
+  rival: Score,
+}
 
 pub fn of(shift: Shift) -> Outcome {
+  claim shift.seconds_under.get(result.policy) == result.seconds_in_force
+  claim every _, seconds in shift.seconds_under { seconds <= result.seconds_in_force }
+
+  // The first of them wins a tie.
+  longest = shift.seconds_under.entry_list().max_by(entry => entry.value)
+    else panic("a finished shift has run under some policy")
   Outcome {
     scenario: shift.scenario,
-    policy: shift.plant.policy,
+    policy: longest.key,
+    seconds_in_force: longest.value,
     seconds_off: shift.plant.logbook.seconds_of(:off),
     ours: score(shift.plant),
     rival: score(shift.rival),

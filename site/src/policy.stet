@@ -29,6 +29,14 @@ pub data Policy {
 // don't change cartridges back and forth around the mark.
 pub const drained_percent = 10
 
+// First come ignores the smallest batch and the priorities, so they don't tell its orders apart.
+pub fn Policy.in_effect(self) -> Policy {
+  match @order {
+    :grouped => self
+    :arrival => Policy { order: :arrival, limit_minutes: @limit_minutes, write_mark: @write_mark }
+  }
+}
+
 pub fn Policy.waiting_limit(self) -> Int { @limit_minutes * 60 }
 
 pub fn Policy.priority_of(self, cartridge: Cartridge) -> Priority {

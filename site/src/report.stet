@@ -2,7 +2,10 @@
 import fields
 import extra/data_table
 import widgets/dialog
+import ./catalog { Experiment }
 import ./outcome { Outcome, Score }
+import ./policy { Policy }
+import ./scenario { shift_seconds }
 import ./station
 import ./wording
 
@@ -26,10 +29,15 @@ fn rows(outcomes: [Outcome], latest: Outcome) -> List<Row> {
 
 fn orders(tried: Outcome) -> Text {
   policy = tried.policy
-  has_priorities = policy.priorities.any(priority => priority != :normal)
   reading = match policy.order {
     :arrival => "first come"
-    :grouped => "batch {policy.smallest_batch}{if has_priorities { ", priorities" } else { "" }}"
+    :grouped => "batch {policy.smallest_batch}{priorities(policy)}"
+  }
+
+  part = if tried.seconds_in_force < shift_seconds {
+    ", for {tried.seconds_in_force / 60} of {shift_seconds / 60} min"
+  } else {
+    ""
   }
 
   outage = if tried.seconds_off > 0 {
@@ -38,7 +46,17 @@ fn orders(tried: Outcome) -> Text {
     ""
   }
 
-  "{reading}, limit {policy.limit_minutes} min, write at {policy.write_mark}%{outage}"
+  "{reading}, limit {policy.limit_minutes} min, write at {policy.write_mark}%{part}{outage}"
+}
+
+fn priorities(policy: Policy) -> Text {
+  var named = ""
+  for experiment in Experiment.all {
+    priority = policy.priorities[Int(experiment)]
+    if priority != :normal { named.add(", {experiment.title} {priority.name}") }
+  }
+
+  named
 }
 
 fn verdict(latest: Outcome) -> Text {

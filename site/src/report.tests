@@ -1,7 +1,6 @@
 import test_tabs { BrowserTab, css, wait }
 import ./pages { now_on, open_paused, play_for, play_until, untouched_shift }
 import ./plant { Plant }
-import ./policy { Policy }
 import ./shift { Shift }
 
 with test_tabs

@@ -6,6 +6,7 @@ import ./catalog {
 }
 import ./drive { Drive }
 import ./plant { Input, Plant }
+import ./policy { Policy }
 import ./queue { Request, copies, differ_only_in_rush }
 
 pub spec fn is_lawful_second(before: Plant, after: Plant) -> Bool {
@@ -72,6 +73,12 @@ pub spec fn was_read(states: [Plant], first: Int, file: TapeFile) -> Bool {
   any at in max(first, 1)..states.size {
     any id: DriveId { finished(states[at - 1], states[at], id, file) }
   }
+}
+
+// How many of the steps between these states were seconds that began under the policy.
+pub spec fn seconds_under(states: [Plant], policy: Policy) -> Int {
+  range_list(1, states.size)
+    .count(at => states[at].now > states[at - 1].now and states[at - 1].policy.in_effect() == policy)
 }
 
 pub spec fn follows(before: Plant, after: Plant) -> Bool {

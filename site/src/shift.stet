@@ -16,6 +16,9 @@ pub type Shift {
   pub readonly rival: Plant = Plant(),
   pub readonly samples: List<Sample> = [],
 
+  // How long each of the operator's policies has been in force, in the order that they first ran.
+  pub readonly seconds_under: Map<Policy, Int> = Map(),
+
   // What's still to arrive, with the next one last.
   upcoming: List<Arrival>,
 
@@ -31,6 +34,10 @@ pub type Shift {
   // However far the shift goes, it forgets no run. So each one is in the buffer or fully on tape.
   claim every method {
     @plant.buffer.accepted.starts_with(old @plant.buffer.accepted)
+  }
+  // Each second is credited to the policy that it passed under, and to no other.
+  claim every policy: Policy {
+    (@seconds_under.get(policy) else 0) == rules.seconds_under(@history, policy)
   }
 
 pub fn Shift.new(scenario: Scenario, policy: Policy) -> Shift {
@@ -78,6 +85,7 @@ pub fn Shift.advance(edit self, seconds: Int) {
 fn Shift.tick(edit self) {
   claim rules.is_lawful_second(old @plant, @plant) and @history == old @history + [@plant]
 
+  @seconds_under.get_or_insert(@plant.policy.in_effect(), 0) += 1
   @plant.tick()
   @rival.tick()
   @history = proof_only(@history + [@plant])
