@@ -1,4 +1,5 @@
 // The page, put together from its panels and dialogs.
+import widgets/dialog
 import widgets/tabs
 import widgets/toasts
 import widgets/tooltips
@@ -12,9 +13,17 @@ import ./help { Help }
 import ./inspector { Inspector }
 import ./load_order { LoadOrder }
 import ./report { Report }
+import ./shift { Shift }
 import ./station
 import ./timeline { Timeline }
 import ./top_bar { TopBar }
+
+// No control replaces a shift that's worth keeping, unless the operator agrees to it.
+claim before station.start(_) {
+  Shift.is_worth_keeping returned false or dialog.confirm returned true
+}
+
+claim never uses Shift.new except [station.start, station.first_shift]
 
 table Paper  | title: Str {
   load_order | "Load order"

@@ -77,8 +77,9 @@ pub spec fn was_read(states: [Plant], first: Int, file: TapeFile) -> Bool {
 
 // How many of the steps between these states were seconds that began under the policy.
 pub spec fn seconds_under(states: [Plant], policy: Policy) -> Int {
-  range_list(1, states.size)
-    .count(at => states[at].now > states[at - 1].now and states[at - 1].policy.in_effect() == policy)
+  range_list(1, states.size).count(
+    at => states[at].now > states[at - 1].now and states[at - 1].policy.in_effect() == policy
+  )
 }
 
 pub spec fn follows(before: Plant, after: Plant) -> Bool {

@@ -7,6 +7,9 @@ import ./scenario { Arrival, Scenario, shift_seconds }
 
 const sample_seconds = 20
 
+// A shift that's younger than this may be thrown away without asking.
+const settling_seconds = 10 * 60
+
 // The state of the operator's plant at one moment, for the timeline.
 pub data Sample { at: Int, fill: Int, waiting: Int }
 
@@ -50,6 +53,13 @@ pub fn Shift.new(scenario: Scenario, policy: Policy) -> Shift {
 }
 
 pub fn Shift.is_over(self) -> Bool { @plant.now >= shift_seconds }
+
+pub fn Shift.is_worth_keeping(self) -> Bool {
+  // That's from 08:10:00 until it's over, at 11:00:00.
+  claim result == (600 <= @plant.now < 10_800)
+
+  @plant.now >= settling_seconds and not @is_over()
+}
 
 pub fn Shift.apply(edit self, input: Input) {
   claim is_lawful_order(old @plant, input, @plant)

@@ -12,7 +12,9 @@ import ./wording
 // How many of the plant's seconds pass in one of ours.
 pub const speeds: List<Int> = [5, 20, 100, 500]
 
-pub var shift = Shift(:ordinary, Policy {})
+fn first_shift() -> Shift { Shift(:ordinary, Policy {}) }
+
+pub var shift = first_shift()
 pub var speed = 20
 var is_paused = false
 
