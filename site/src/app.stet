@@ -49,6 +49,7 @@ view Page() {
       <Report latest={latest}/>
     }
     <Help/>
+    <dialog.ConfirmDialog/>
     <toasts.ToastList/>
     <tooltips.Tooltips/>
   </main>

@@ -31,7 +31,7 @@ fn drive_command(id: Int) -> Command<Shortcut> {
 pub fn open() { @is_open = true }
 
 pub fn press(key: KeyEvent) {
-  if key.repeat { return }
+  if key.repeat or station.is_asking { return }
   shortcut = @listener.press(key, @commands) else return
   match shortcut {
     :toggle_pause => station.toggle_pause()

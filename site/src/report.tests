@@ -1,5 +1,5 @@
 import test_tabs { BrowserTab, css, wait }
-import ./pages { now_on, open_paused, play_for, play_until, untouched_shift }
+import ./pages { now_on, open_paused, play_until, untouched_shift }
 import ./plant { Plant }
 import ./shift { Shift }
 
@@ -66,8 +66,9 @@ test "an abandoned shift isn't a try, and nor is one of another scenario" {
   tab.press("escape")
   tab.type("Scenario", "Record beam")
   tab.click("Pause")
-  play_for(tab, 500)
+  play_until(tab, 600)
   tab.click("Start over")
+  tab.click("Discard")
   expect now_on(tab) == 0 and tab.value("Scenario") == "record"
   tab.type("Start writing at", "90")
   tab.click("Skip to the end")

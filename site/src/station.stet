@@ -1,4 +1,5 @@
 // The page's state: the shift that's being played, and the clock that drives it.
+import widgets/dialog
 import widgets/toasts
 import ./catalog { Cartridge, TapeFile }
 import ./outcome { Outcome }
@@ -28,8 +29,11 @@ pub var shows_report = false
 
 pub live is_running = not @is_paused and not @shift.is_over()
 
+// The clock stands still for the question, but isn't paused, so it goes on as it was afterward.
+pub live is_asking = ask_to_start.running
+
 task keep_time {
-  run while @is_running
+  run while @is_running and not @is_asking
 
   var last_frame = await Window.next_frame()
   loop {
@@ -64,8 +68,20 @@ fn advance(seconds: Int) {
 
 pub fn skip_to_end() { advance(shift_seconds) }
 
+pub action ask_to_start(scenario: Scenario) {
+  skip if running
+
+  if not @shift.is_worth_keeping() or await agrees_to_discard() { start(scenario) }
+}
+
+fn agrees_to_discard() -> Bool {
+  await dialog.confirm("Discard this shift?", accept: "Discard", decline: "Keep it", is_destructive: true)
+}
+
 // The operator's orders carry over to the new shift, and every drive starts enabled.
-pub fn start(scenario: Scenario) {
+fn start(scenario: Scenario) {
+  if scenario != @shift.scenario { toasts.show(scenario.summary) }
+
   // Starting from a finished shift is a wish to see one run, however that one was left.
   if @shift.is_over() { @is_paused = false }
   @shift = Shift(scenario, @shift.plant.policy)
@@ -74,7 +90,7 @@ pub fn start(scenario: Scenario) {
 }
 
 pub fn try_again() {
-  start(@shift.scenario)
+  ask_to_start(@shift.scenario)
   @is_paused = true
   toasts.show("Change your orders, and then press Play.")
 }

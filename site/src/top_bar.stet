@@ -1,6 +1,5 @@
 // The page's title, and the controls for the shift and its clock.
 import icons { Icon }
-import widgets/toasts
 import ./help
 import ./scenario { Scenario }
 import ./station
@@ -46,21 +45,20 @@ view PlayButton() {
   }
 }
 
-fn choose(scenario: Scenario) {
-  station.start(scenario)
-  toasts.show(scenario.summary)
-}
-
 view ShiftControls() {
   <div class="shift-controls">
-    <select aria-label="Scenario" value={station.shift.scenario} on.change={choose(value)}>
+    <select
+      aria-label="Scenario"
+      value={station.shift.scenario}
+      on.change={station.ask_to_start(value)}
+    >
       for scenario in Scenario.all { <option value={scenario.name}>{scenario.title}</option> }
     </select>
     <button
       class="ghost icon"
       aria-label="Start over"
       data-tip="Start over"
-      on.click={station.start(station.shift.scenario)}
+      on.click={station.ask_to_start(station.shift.scenario)}
     >
       <Icon name={icons.rotate_ccw}/>
     </button>

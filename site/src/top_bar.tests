@@ -58,9 +58,10 @@ test "no shortcut acts while the question is up, even after a click outside it" 
   tab = open_paused()
   play_until(tab, 600)
   tab.click("Start over")
-  tab.point_at(css("html"), 5.0, 5.0)
+  tab.point_at(css("dialog"), -50.0, -50.0)
   tab.pointer_down()
   tab.pointer_up()
+  expect is_asking(tab)
   for key in ["p", "f", "2", "?"] { tab.press(key) }
   tab.press("escape")
   expect not is_asking(tab) and not tab.is_visible("Things to try") and now_on(tab) == 600
