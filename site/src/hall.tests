@@ -31,3 +31,63 @@ test "closing a cartridge that has moved since it was opened returns the focus t
   tab.click("Close")
   expect tab.is_focused("Cartridge AR7")
 }
+
+// The robot loads the first two as the shift opens, and leaves the third alone.
+const focus_targets: List<Text> = [
+  "Cartridge AR7", "Cartridge DE5", "Cartridge CA2", "Drive 4 enabled", "Waiting limit",
+]
+
+type Target = Int where 0 <= it < 5
+type Step = let_time_pass | open_by_enter | open_by_space | close
+type Steps = List<Step> where it.size <= 8
+
+test "however the cartridges move, the focus stays where the operator put it" (
+  target: Target,
+  steps: Steps,
+) {
+  set_time_limit(120s)
+  tab = open_paused()
+  name = focus_targets[target]
+  tab.click("Play")
+  tab.focus(name)
+  var is_open = false
+  for step in steps + [Step.let_time_pass, :close] {
+    match step {
+      :let_time_pass => wait(500ms)
+      :open_by_enter | :open_by_space => if name.starts_with("Cartridge") and not is_open {
+        tab.press(if step == :open_by_enter { "enter" } else { "space" })
+        is_open = true
+      }
+      :close => {
+        tab.press("escape")
+        is_open = false
+      }
+    }
+
+    if is_open {
+      expect tab.attribute(css(".inspector"), "aria-label") == name and tab.is_focused("Close")
+    } else {
+      expect tab.is_focused(name)
+    }
+  }
+}
+
+test "a cartridge keeps the focus to a drive and back, and the page isn't scrolled to follow it" {
+  set_time_limit(120s)
+  tab = open_paused()
+  tab.resize(1280, 500)
+  tab.focus("Cartridge AR7")
+  tab.scroll_by(css(".hall"), 0.0, each(170.0, 700.0))
+  wait(1s)
+  top = tab.bounding_box(css(".hall")).y
+  expect top < 0.0
+
+  // It's carried from 08:00:07 to 08:00:13, and from 08:07:49 to 08:07:55.
+  for second in [10, 15, 470, 480] {
+    play_by_key(tab, second)
+    expect tab.is_focused("Cartridge AR7") and tab.bounding_box(css(".hall")).y == top
+  }
+
+  tab.press("enter")
+  expect tab.has_text(css(".whereabouts"), "in its slot")
+}
