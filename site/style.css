@@ -93,8 +93,9 @@ dialog.inspector::backdrop { background: rgb(0 0 0 / 0.2); backdrop-filter: none
 dialog.help { width: min(42rem, 100vw - 1.5rem); max-width: none; }
 dialog.report { width: min(62rem, 100vw - 1.5rem); max-width: none; }
 
-/* The papers scroll inside a fixed height, so that the page doesn't jump as the queue changes. */
-.papers { position: relative; display: grid; grid-template-rows: auto minmax(0, 1fr); min-height: 26rem; overflow: hidden; contain: size; }
+/* The papers scroll inside a fixed height, so that the page doesn't jump as the queue changes. Nor
+   may the browser scroll it to follow one of their rows. */
+.papers { position: relative; display: grid; grid-template-rows: auto minmax(0, 1fr); min-height: 26rem; overflow: hidden; overflow-anchor: none; contain: size; }
 .papers [role="tablist"] { margin: 0; padding-inline: 0.85rem; }
 .papers .hint { position: absolute; top: 0.5rem; right: 0.85rem; margin: 0; color: var(--muted-foreground); font-size: 0.8rem; }
 .papers [role="tabpanel"] { margin: 0; padding: 0; overflow: auto; container-type: inline-size; }

@@ -1,4 +1,4 @@
-import test_tabs { css, open_tab, wait }
+import test_tabs { BrowserTab, css, open_tab, wait }
 import ./policy { Policy }
 import ./shift { Shift }
 import ./catalog { label }
@@ -19,6 +19,12 @@ test "the shift starts by itself, runs at the chosen speed, and stands still whe
   expect now_on(tab) == paused_at
 }
 
+// Where an element is in the drawing, as the two numbers of its `translate`.
+fn offset(tab: BrowserTab, selector: Str) -> List<Text> {
+  transform = tab.attribute(css(selector), "transform") else panic("it has a place")
+  transform.replace("translate(", "").replace(")", "").split(' ').list().map(part => copy part)
+}
+
 test "each cartridge is drawn once, in the place where it is" {
   set_time_limit(120s)
   tab = open_paused()
@@ -27,9 +33,19 @@ test "each cartridge is drawn once, in the place where it is" {
     play_for(tab, 5)
     library = untouched_shift(tab).plant.library
     expect tab.texts(css(".cartridge .name")).sorted() == List.filled_by(48, n => label(n)).sorted()
-    expect tab.texts(css(".bay .name")) == library.drives.filter_map(held => held.map(label))
     expect tab.texts(css(".gripper .name")).first() == library.gripper.map(label)
     times_carried += tab.count(css(".gripper .name"))
+    for cartridge in 0..48 {
+      place = if library.gripper == cartridge {
+        [offset(tab, ".robot")[0], offset(tab, ".gripper")[1]]
+      } else if library.drives.find(cartridge) is some(id) {
+        offset(tab, ".bay[data-drive='{id + 1}']")
+      } else {
+        offset(tab, ".slot:nth-of-type({cartridge + 1})")
+      }
+
+      expect offset(tab, "[aria-label='Cartridge {label(cartridge)}']") == place
+    }
   }
 
   expect times_carried > 0
@@ -45,7 +61,7 @@ test "a cartridge's badge counts its requests, and is marked once the oldest is 
   for cartridge in 0..32 {
     waits =
       shift.plant.queue.waiting_on(cartridge).map(request => shift.plant.now - request.asked_at)
-    shell = "[aria-label='Cartridge {label(cartridge)}']"
+    shell = "[data-cartridge='{label(cartridge)}']"
     expect tab.texts(css("{shell} .count")).join("")
       == if waits.is_empty() { "" } else { "{waits.size}" }
     expect (tab.count(css("{shell}.overdue")) == 1) == waits.any(seconds => seconds > 300)

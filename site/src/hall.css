@@ -10,8 +10,9 @@ text { text-anchor: middle; }
 .cable { stroke: var(--doing); stroke-width: 3; }
 
 .case { fill: color-mix(in oklab, var(--tint) 26%, var(--well)); }
-.cartridge { cursor: pointer; outline: none; }
-.cartridge:is(:hover, :focus-visible) .case { stroke: white; stroke-width: 2.5; }
+.handle { cursor: pointer; outline: none; }
+.handle:is(:hover, :focus-visible) .case,
+svg:has(.carried:focus-visible) .gripper .case { stroke: white; stroke-width: 2.5; }
 .sticker { fill: rgb(0 0 0 / 0.35); }
 .name { fill: #b9c2d6; font: 700 10.5px var(--font-mono); }
 .ridges { stroke: rgb(0 0 0 / 0.28); stroke-width: 1.5; }

@@ -36,6 +36,7 @@ pub view Hall() {
     >
       <Rack/>
       for id in 0..drive_count { <Bay id={id}/> }
+      for cartridge in 0..cartridge_count { <Handle cartridge={cartridge}/> }
       <Gantry/>
     </svg>
     <p class="robot-status">
@@ -56,7 +57,6 @@ view Rack() {
     at = center(:slot(slot))
     <g class="slot" transform="translate({at.x} {at.y})">
       <rect class="recess" x="-22" y="-23" width="44" height="46" rx="6"/>
-      if station.shift.plant.library.slots[slot] is some(held) { <Shell cartridge={held}/> }
     </g>
   }
 }
@@ -72,7 +72,6 @@ view Bay(id: Int) {
     <rect class="recess" x="-22" y="-23" width="44" height="46" rx="6"/>
     <text class="bay-number" y="7">"{id + 1}"</text>
     <rect class="lamp" x="-10" y="27" width="20" height="3.5" rx="1.75"/>
-    if station.shift.plant.library.drives[id] is some(held) { <Shell cartridge={held}/> }
   </g>
 }
 
@@ -89,7 +88,7 @@ view Gantry() {
   live at = robot_position()
 
   <path class="rail" d="M72 5H{width - 8.0}M72 {height - 5.0}H{width - 8.0}"/>
-  <g class="robot" transform="translate({@at.x} 0)">
+  <g class="robot" aria-hidden="true" transform="translate({@at.x} 0)">
     <rect class="mast" x="-33" y="5" width="6" height={height - 10.0}/>
     <rect class="truck" x="-44" y="0.5" width="28" height="9" rx="3"/>
     <rect class="truck" x="-44" y={height - 9.5} width="28" height="9" rx="3"/>
@@ -99,6 +98,38 @@ view Gantry() {
       <rect class="truck" x="-38" y="-15" width="15" height="30" rx="4"/>
       <circle class="eye" cx="-30.5" r="3"/>
     </g>
+  </g>
+}
+
+fn position(cartridge: Cartridge) -> Point {
+  library = station.shift.plant.library
+  if library.gripper == cartridge { return robot_position() }
+  center(if library.drives.find(cartridge) is some(id) { :drive(id) } else { :slot(cartridge) })
+}
+
+// A cartridge's button follows it from place to place. It's never removed, which would lose the
+// focus, or put in another order, which would scroll the page to it.
+view Handle(cartridge: Cartridge) {
+  live at = position(cartridge)
+  live is_carried = station.shift.plant.library.gripper == cartridge
+
+  <g
+    class="handle"
+    class.carried={@is_carried}
+    transform="translate({@at.x} {@at.y})"
+    role="button"
+    tabindex="0"
+    aria-label="Cartridge {label(cartridge)}"
+    on.click={station.inspect(cartridge)}
+    on.keydown.enter.prevent={if not event.repeat { station.inspect(cartridge) }}
+    on.keydown.space.prevent={if not event.repeat { station.inspect(cartridge) }}
+  >
+    // The gantry draws what it carries, so that it passes over the rest.
+    if @is_carried {
+      <rect x="-19" y="-20" width="38" height="40" fill="none"/>
+    } else {
+      <Shell cartridge={cartridge}/>
+    }
   </g>
 }
 
@@ -113,11 +144,7 @@ view Shell(cartridge: Cartridge) {
     class="cartridge {tint(cartridge)}"
     class.lit={@waiting > 0 or @used > 0}
     class.overdue={@is_overdue}
-    role="button"
-    tabindex="0"
-    aria-label="Cartridge {label(cartridge)}"
-    on.click={station.inspect(cartridge)}
-    on.keydown.enter.prevent={station.inspect(cartridge)}
+    data-cartridge={label(cartridge)}
   >
     <path class="case" d="M-19 -16q0 -4 4 -4h30q4 0 4 4v32q0 4 -4 4h-27l-7 -7z"/>
     <rect class="sticker" x="-15" y="-7" width="30" height="14" rx="2"/>

@@ -1,3 +1,4 @@
+import random
 import test_tabs { BrowserTab, css, wait }
 import ./pages { now_on, open_paused }
 
@@ -32,22 +33,33 @@ test "closing a cartridge that has moved since it was opened returns the focus t
   expect tab.is_focused("Cartridge AR7")
 }
 
+test "a key that's held down opens or closes a cartridge just once" {
+  tab = open_paused()
+  key = each("enter", "space")
+  tab.focus("Cartridge AR7")
+  for is_open in [true, false] {
+    tab.key_down(key)
+    wait(600ms)
+    tab.key_repeat(key)
+    tab.key_up(key)
+    expect tab.is_visible("Close") == is_open
+  }
+}
+
 // The robot loads the first two as the shift opens, and leaves the third alone.
 const focus_targets: List<Text> = [
   "Cartridge AR7", "Cartridge DE5", "Cartridge CA2", "Drive 4 enabled", "Waiting limit",
 ]
 
-type Target = Int where 0 <= it < 5
 type Step = let_time_pass | open_by_enter | open_by_space | close
-type Steps = List<Step> where it.size <= 8
 
-test "however the cartridges move, the focus stays where the operator put it" (
-  target: Target,
-  steps: Steps,
-) {
+// Opening the page is slow, so this takes a few long walks and not many short ones.
+test "however the cartridges move, the focus stays where the operator put it" {
   set_time_limit(120s)
+  name = each(focus_targets)
+  var rng = random.new(each(0..3))
+  steps = List.filled_by(16, _ => Step.all[rng.below(Step.all.size)])
   tab = open_paused()
-  name = focus_targets[target]
   tab.click("Play")
   tab.focus(name)
   var is_open = false

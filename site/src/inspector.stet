@@ -48,7 +48,8 @@ pub view Inspector(cartridge: Cartridge) {
         <span class="whereabouts">
           "{owner(cartridge)?.title else "New"} data, {whereabouts(plant, cartridge)}"
         </span>
-        <button class="small end" on.click={station.inspect(none)}>"Close"</button>
+        // The Space that opened this may still be held, and mustn't close it when it's let go.
+        <button class="small end" on.click={station.inspect(none)} on.keydown.space={if event.repeat { event.prevent_default() }}>"Close"</button>
       </header>
       <TapeStrip
         cartridge={cartridge}
