@@ -1,4 +1,4 @@
-import test_tabs { css }
+import test_tabs { BrowserTab, css }
 import ./pages { open_paused, play_for, untouched_shift }
 import ./plant { Plant }
 
@@ -19,6 +19,10 @@ fn figures_of(plant: Plant) -> List<Text> {
     "{plant.logbook.entries.count(entry => entry.event is :loaded(_))}",
     "0 GB",
   ]
+}
+
+fn shares_on(tab: BrowserTab) -> List<Int> {
+  tab.texts(css(".breakdown b")).filter_map(shown => shown.strip_suffix("%")?.to_int())
 }
 
 test "before anything has happened, there's no share to show" {
@@ -51,4 +55,15 @@ test "lost data is counted" {
   }
 
   expect lost > 0 and tab.texts(css(".ours"))[4] == "{lost} GB"
+}
+
+test "Reading and Writing add up to the headline, and all four shares to 100%" {
+  tab = open_paused()
+  tab.click("Argus: High")
+  tab.click("Delphi: Low")
+  tab.click("Skip to the end")
+  tab.click("Look around")
+  shares = shares_on(tab)
+  expect tab.texts(css(".ours"))[0] == "49%" and shares[0] + shares[1] == 49
+  expect shares[2..] == [31, 20]
 }
