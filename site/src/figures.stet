@@ -56,6 +56,7 @@ view Figure(name: Str, ours: Str, theirs: Str) {
 
 view TimeBar() {
   logbook = station.shift.plant.logbook
+  shares = logbook.busy_shares()
 
   <dd class="breakdown">
     <div class="bar" aria-hidden="true">
@@ -64,9 +65,9 @@ view TimeBar() {
       }
     </div>
     <ul aria-label="Shares of the drives’ busy time">
-      for activity in busy_activities {
+      for at, activity in busy_activities key at {
         <li class="key doing-{activity.name}">
-          "{activity.title} "<b>{wording.percent(logbook.share_of([activity]))}</b>
+          "{activity.title} "<b>{wording.percent(shares.map(all => all[at]))}</b>
         </li>
       }
     </ul>

@@ -49,7 +49,13 @@ pub view Inspector(cartridge: Cartridge) {
           "{owner(cartridge)?.title else "New"} data, {whereabouts(plant, cartridge)}"
         </span>
         // The Space that opened this may still be held, and mustn't close it when it's let go.
-        <button class="small end" on.click={station.inspect(none)} on.keydown.space={if event.repeat { event.prevent_default() }}>"Close"</button>
+        <button
+          class="small end"
+          on.click={station.inspect(none)}
+          on.keydown.space={if event.repeat { event.prevent_default() }}
+        >
+          "Close"
+        </button>
       </header>
       <TapeStrip
         cartridge={cartridge}

@@ -39,7 +39,7 @@ pub fn Waits.average(self) -> Int? {
 
 pub data Logbook {
   spans: List<List<Span>> = List.filled(drive_count, []),
-  seconds: List<Int> = List.filled(Activity.all.size, 0),
+  seconds: List<Size> = List.filled(Activity.all.size, 0),
   entries: List<Entry> = [],
   loads: Int = 0,
   waits: Waits = Waits {},
@@ -71,3 +71,20 @@ pub fn Logbook.share_of(self, activities: [Activity]) -> Int? {
 }
 
 pub fn Logbook.moving_share(self) -> Int? { @share_of([:reading, :writing]) }
+
+// The percentage for each of `busy_activities`.
+pub fn Logbook.busy_shares(self) -> List<Int>? {
+  spec busy = @seconds[0] + @seconds[1] + @seconds[2] + @seconds[3]
+  claim (result is none) == (busy == 0)
+  claim if result is some(shares) {
+    shares.size == 4
+      and shares[0] + shares[1] == @moving_share()
+      and shares.sum() == 100
+      // Each is its true value, rounded up or down.
+      and every at, share in shares { (share - 1) * busy < @seconds[at] * 100 < (share + 1) * busy }
+  }
+
+  var shares = List<Int>()
+  for activity in busy_activities { shares.push(try @share_of([activity])) }
+  shares
+}

@@ -75,7 +75,12 @@ pub action ask_to_start(scenario: Scenario) {
 }
 
 fn agrees_to_discard() -> Bool {
-  await dialog.confirm("Discard this shift?", accept: "Discard", decline: "Keep it", is_destructive: true)
+  await dialog.confirm(
+    "Discard this shift?",
+    accept: "Discard",
+    decline: "Keep it",
+    is_destructive: true,
+  )
 }
 
 // The operator's orders carry over to the new shift, and every drive starts enabled.
