@@ -62,15 +62,15 @@ pub fn Logbook.note(edit self, now: Int, event: Event) {
 
 pub fn Logbook.seconds_of(self, activity: Activity) -> Int { @seconds[Int(activity)] }
 
-// The percentage of the drives' busy time that went to these activities. Idle time is left out, so
-// that a quiet hour doesn't count against the schedule.
-pub fn Logbook.share_of(self, activities: [Activity]) -> Int? {
-  busy = busy_activities.sum(activity => @seconds_of(activity))
-  if busy == 0 { return none }
-  (activities.sum(activity => @seconds_of(activity)) * 100 + busy / 2) / busy
-}
+// Idle time is left out, so that a quiet hour doesn't count against the schedule.
+fn Logbook.busy_seconds(self) -> Int { busy_activities.sum(activity => @seconds_of(activity)) }
 
-pub fn Logbook.moving_share(self) -> Int? { @share_of([:reading, :writing]) }
+// The percentage of the drives' busy time that went to reading and writing.
+pub fn Logbook.moving_share(self) -> Int? {
+  busy = @busy_seconds()
+  if busy == 0 { return none }
+  ((@seconds_of(:reading) + @seconds_of(:writing)) * 100 + busy / 2) / busy
+}
 
 // The percentage for each of `busy_activities`.
 pub fn Logbook.busy_shares(self) -> List<Int>? {
@@ -80,11 +80,30 @@ pub fn Logbook.busy_shares(self) -> List<Int>? {
     shares.size == 4
       and shares[0] + shares[1] == @moving_share()
       and shares.sum() == 100
-      // Each is its true value, rounded up or down.
-      and every at, share in shares { (share - 1) * busy < @seconds[at] * 100 < (share + 1) * busy }
+      and every at, share in shares { is_rounded(share, @seconds[at], busy) }
   }
 
-  var shares = List<Int>()
-  for activity in busy_activities { shares.push(try @share_of([activity])) }
-  shares
+  moving = try @moving_share()
+  whole = @busy_seconds()
+  (reading, writing) = split(moving, @seconds_of(:reading), @seconds_of(:writing), whole)
+  (winding, changing) = split(100 - moving, @seconds_of(:winding), @seconds_of(:changing), whole)
+  [reading, writing, winding, changing]
+}
+
+// Divides the percentage that two parts have together. If only one of them can be rounded up, it's
+// the one that's nearer.
+fn split(together: Int, first: Size, second: Size, whole: Int) -> (Int, Int) {
+  proved require whole > 0 and is_rounded(together, first + second, whole)
+  claim result.0 + result.1 == together
+  claim is_rounded(result.0, first, whole) and is_rounded(result.1, second, whole)
+
+  spare = together - first * 100 / whole - second * 100 / whole
+  rounds_up = spare == 2 or (spare == 1 and first * 100 % whole >= second * 100 % whole)
+  share = first * 100 / whole + (if rounds_up { 1 } else { 0 })
+  (share, together - share)
+}
+
+// The percentage is its true value, rounded up or down.
+spec fn is_rounded(percent: Int, part: Int, whole: Int) -> Bool {
+  (percent - 1) * whole < part * 100 < (percent + 1) * whole
 }

@@ -5,7 +5,7 @@ test "seconds of the same activity join into a span, and idle ones don't count a
   for now, activity in day { logbook.spend(1, activity, now) }
   expect logbook.spans[1].map(span => span.to) == [1, 2, 4, 5, 7, 8]
   expect logbook.spans[0].is_empty()
-  expect logbook.moving_share() == 67 and logbook.share_of([:winding]) == 17
+  expect logbook.moving_share() == 67 and logbook.busy_shares() == some([34, 33, 17, 16])
 }
 
 test "waits have an average and a longest" {
@@ -13,4 +13,9 @@ test "waits have an average and a longest" {
   expect waits.average() is none
   for seconds in [10, 80, 30] { waits.add(seconds) }
   expect waits.average() == 40 and waits.longest == 80
+}
+
+test "of two shares, the one that's nearer is rounded up" {
+  expect Logbook { seconds: [3245, 1610, 3105, 2040, 0, 0] }.busy_shares() == some([33, 16, 31, 20])
+  expect Logbook { seconds: [3210, 1645, 3080, 2065, 0, 0] }.busy_shares() == some([32, 17, 31, 20])
 }
