@@ -63,6 +63,7 @@ fn advance(seconds: Int) {
     @outcomes.push(outcome.of(@shift))
     @inspected = none
     @shows_report = true
+    advise.stop()
   }
 }
 
@@ -92,17 +93,32 @@ fn start(scenario: Scenario) {
   @shift = Shift(scenario, @shift.plant.policy)
   @fraction = 0.0
   @shows_report = false
+  advise.stop()
 }
 
 pub fn try_again() {
   ask_to_start(@shift.scenario)
   @is_paused = true
-  toasts.show("Change your orders, and then press Play.")
+  advise()
+}
+
+// Stopping this takes the toast away, which only works for one that has a button.
+action advise() {
+  restart if running
+
+  _ = await toasts.show_with_button(
+    "Change your orders, and then press Play.",
+    "Got it",
+    duration: 5s,
+  )
 }
 
 pub fn show_report(is_shown: Bool) { @shows_report = is_shown }
 
-pub fn toggle_pause() { @is_paused = not @is_paused }
+pub fn toggle_pause() {
+  @is_paused = not @is_paused
+  advise.stop()
+}
 
 pub fn set_speed(chosen: Int) { @speed = chosen }
 

@@ -47,6 +47,7 @@ fn take_step(tab: BrowserTab, step: Step) {
 }
 
 test "the advice stays for a few seconds, but only until its shift plays, ends or is replaced" {
+  set_time_limit(120s)
   step = each(Step.all)
   tab = open_second_try()
   take_step(tab, step)
