@@ -13,6 +13,7 @@ import ./wording
 // How many of the plant's seconds pass in one of ours.
 pub const speeds: List<Int> = [5, 20, 100, 500]
 
+// This has a name so that the claim in app.stet can allow it.
 fn first_shift() -> Shift { Shift(:ordinary, Policy {}) }
 
 pub var shift = first_shift()
