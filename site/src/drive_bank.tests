@@ -1,6 +1,6 @@
 import test_tabs { css }
 import ./catalog { label }
-import ./pages { open_paused, play_for, untouched_shift }
+import ./pages { drawn_in_drive, open_paused, play_for, untouched_shift }
 
 with test_tabs
 
@@ -24,13 +24,13 @@ test "a drive's strip shows its head, and the files that are wanted from its tap
 test "a disabled drive gives up its cartridge, and takes another once it's enabled" {
   tab = open_paused()
   play_for(tab, 70)
-  expect tab.count(css(".bay[data-drive='1'] .cartridge")) == 1
+  expect drawn_in_drive(tab, 1).size == 1
   tab.click("Drive 1 enabled")
   expect tab.texts(css(".drive .activity"))[0] == "Winding"
   play_for(tab, 150)
   expect tab.texts(css(".drive .activity"))[0] == "Disabled"
-  expect tab.count(css(".bay[data-drive='1'] .cartridge")) == 0
+  expect drawn_in_drive(tab, 1).size == 0
   tab.click("Drive 1 enabled")
   play_for(tab, 60)
-  expect tab.count(css(".bay[data-drive='1'] .cartridge")) == 1
+  expect drawn_in_drive(tab, 1).size == 1
 }

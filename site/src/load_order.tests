@@ -1,5 +1,5 @@
 import test_tabs { BrowserTab, css }
-import ./pages { open_paused, play_for, untouched_shift }
+import ./pages { drawn_in_drive, open_paused, play_for, untouched_shift }
 
 with test_tabs
 
@@ -32,7 +32,7 @@ test "a rush moves a cartridge to the front, and a second press puts it back" {
   expect order_on(tab) == before
   tab.click("Rush {last}")
   play_for(tab, 30)
-  expect tab.texts(css(".bay[data-drive='1'] .name")) == [last]
+  expect drawn_in_drive(tab, 1) == [last]
 }
 
 test "a rush doesn't get a newer request past those that are over the limit" {
