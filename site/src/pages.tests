@@ -50,6 +50,7 @@ pub fn untouched_shift(tab: BrowserTab) -> Shift {
 
 // The names on the cartridges that are drawn in the bay of the drive with this number.
 pub fn drawn_in_drive(tab: BrowserTab, number: Int) -> List<Text> {
-  place = tab.attribute(css(".bay[data-drive='{number}']"), "transform") else panic("a bay has a place")
+  place =
+    tab.attribute(css(".bay[data-drive='{number}']"), "transform") else panic("a bay has a place")
   tab.texts(css(".handle[transform='{place}'] .name"))
 }

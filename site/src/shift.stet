@@ -87,6 +87,12 @@ pub fn Shift.advance(edit self, seconds: Int) {
   }
 
   for _ in 0..min(seconds, shift_seconds - @plant.now) {
+    invariant carries_on(old @history, @history)
+    invariant every request in old @plant.queue.requests {
+      @plant.queue.requests.has(request)
+        or rules.was_read(@history, old @history.size, request.file)
+    }
+
     @tick()
     @receive_arrivals()
   }
