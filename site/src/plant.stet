@@ -149,6 +149,13 @@ pub fn Plant.waits(self) -> Waits {
   waits
 }
 
+// Open jobs count too, for the same reason.
+pub fn Plant.job_waits(self) -> Waits {
+  var waits = Waits {}
+  for job in @queue.jobs { waits.add(job.waited(@now)) }
+  waits
+}
+
 fn Plant.run_robot(edit self) {
   claim robot_ran(old self, self)
 
@@ -247,7 +254,7 @@ fn Plant.assign(edit self, id: DriveId) {
 }
 
 fn Plant.deliver(edit self, file: TapeFile) {
-  for request in @queue.deliver(file) {
+  for request in @queue.deliver(file, @now + 1) {
     waited = @now + 1 - request.asked_at
     @logbook.waits.add(waited)
     if request.physicist == operator_name { @logbook.note(@now, :answered_operator(file, waited)) }

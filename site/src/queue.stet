@@ -1,13 +1,25 @@
-// The requests that are waiting, and the rule that protects the ones that have waited too long.
-// Times are seconds since the shift began.
+// The requests that are waiting, the jobs that they belong to, and the rule that protects the ones
+// that have waited too long. Times are seconds since the shift began.
 import ./catalog { Cartridge, TapeFile }
+import ./job { Job, Visit, lone_visit }
 
 // Requests that the operator makes go under this name.
 pub const operator_name = "you"
 
-pub data Request { file: TapeFile, physicist: Text, asked_at: Int, is_rushed: Bool = false }
+pub data Request {
+  file: TapeFile,
+  physicist: Text,
+  asked_at: Int,
+  visit: Visit = lone_visit,
+  is_rushed: Bool = false,
+}
 
-pub type Queue { pub readonly requests: List<Request> }
+pub type Queue {
+  pub readonly requests: List<Request>,
+
+  // Every job so far, done or not, in the order that they began.
+  pub readonly jobs: List<Job>,
+}
   // The oldest request comes first.
   claim every later in 0..@requests.size {
     every earlier in 0..later { @requests[earlier].asked_at <= @requests[later].asked_at }
@@ -50,7 +62,7 @@ pub spec fn differ_only_in_rush(was: [Request], now: [Request]) -> Bool {
   }
 }
 
-pub fn Queue.new() -> Queue { Queue { requests: [] } }
+pub fn Queue.new() -> Queue { Queue { requests: [], jobs: [] } }
 
 pub fn Queue.may_load(self, situation: Situation, cartridge: Cartridge) -> Bool {
   claim result == is_fair_load(@requests, situation, cartridge)
@@ -73,10 +85,22 @@ pub fn Queue.add(edit self, request: Request) {
 
   at = @requests.find_where(other => other.asked_at > request.asked_at) else @requests.size
   @requests.insert(at, request)
+  join_job(edit @jobs, request)
+}
+
+fn join_job(edit jobs: List<Job>, request: Request) {
+  if jobs.find_where(job => job.visit == request.visit and job.is_still_asking()) is some(at) {
+    jobs[at].ask(request.file)
+    return
+  }
+
+  var job = Job(request.visit, request.physicist, request.asked_at)
+  job.ask(request.file)
+  jobs.push(job)
 }
 
 // One reading of a file answers everyone who asked for it. Returns their requests.
-pub fn Queue.deliver(edit self, file: TapeFile) -> List<Request> {
+pub fn Queue.deliver(edit self, file: TapeFile, now: Int) -> List<Request> {
   claim result == (old @requests).filter(request => request.file == file)
   claim @requests == (old @requests).filter(request => request.file != file)
   claim every request: Request {
@@ -86,6 +110,7 @@ pub fn Queue.deliver(edit self, file: TapeFile) -> List<Request> {
 
   answered = @requests.filter(request => request.file == file)
   @requests.retain(request => request.file != file)
+  for edit job in @jobs { job.receive(file, now) }
   answered
 }
 

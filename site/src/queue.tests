@@ -1,4 +1,4 @@
-import ./helpers { queue_of, request }
+import ./helpers { queue_of, request, request_in }
 
 fn at_time(now: Int, mounted: List<Cartridge> = []) -> Situation {
   Situation { now, waiting_limit: 300, mounted }
@@ -30,6 +30,33 @@ test "a cartridge that nobody wants isn't loaded" { expect not Queue().may_load(
 
 test "one reading answers everyone who asked for that file" {
   var queue = queue_of([request(1, 4), request(1, 5), request(1, 4, at: 9)])
-  expect queue.deliver(request(1, 4).file).map(answered => answered.asked_at) == [0, 9]
+  expect queue.deliver(request(1, 4).file, 60).map(answered => answered.asked_at) == [0, 9]
   expect queue.requests == [request(1, 5)]
+}
+
+test "each visit is a job, and so is each lone request, even from the same physicist" {
+  (first, second) = (Visit { id: 7, size: 2 }, Visit { id: 3, size: 2 })
+  queue = queue_of([
+    request_in(first, 9, 1),
+    request(1, 1, at: 5),
+    request_in(second, 2, 1, at: 5),
+    request(1, 1, at: 5),
+    request_in(first, 4, 1, at: 8),
+  ])
+
+  expect queue.jobs.map(job => job.began_at) == [0, 5, 5, 5]
+  expect queue.jobs.map(job => job.cartridges()) == [[4, 9], [1], [2], [1]]
+  expect queue.jobs.map(job => job.is_still_asking()) == [false, false, true, false]
+}
+
+test "a job isn't done while a request is still to come, even for a file that it has had" {
+  visit = Visit { id: 1, size: 3 }
+  var queue = queue_of([request_in(visit, 1, 4, at: 10), request_in(visit, 1, 4, at: 10)])
+  _ = queue.deliver(request(1, 4).file, 60)
+  expect queue.jobs[0].answered == 2 and queue.jobs[0].cartridges().is_empty()
+  expect not queue.jobs[0].is_done() and queue.jobs[0].waited(70) == 60
+  queue.add(request_in(visit, 1, 4, at: 80))
+  _ = queue.deliver(request(1, 4).file, 130)
+  _ = queue.deliver(request(1, 4).file, 200)
+  expect queue.jobs.size == 1 and queue.jobs[0].done_at == 130 and queue.jobs[0].waited(900) == 120
 }

@@ -2,6 +2,7 @@
 // notice of the console, so two ways of scheduling it can be compared fairly.
 import random { Rng }
 import ./catalog { Cartridge, archive_count, files_on }
+import ./job { Visit }
 import ./plant { Input }
 import ./queue { Request }
 
@@ -52,19 +53,20 @@ fn requests(edit rng: Rng, visits_an_hour: Int) -> List<Arrival> {
     // Taking the lower of two draws makes some cartridges much more popular than others.
     cartridges =
       List.filled_by(2, _ => popular[min(rng.below(archive_count), rng.below(archive_count))])
-    arrivals.append(visit(edit rng, start, cartridges))
+    arrivals.append(visit(edit rng, visitor, start, cartridges))
   }
 
   arrivals.filter(arrival => arrival.at < shift_seconds)
 }
 
 // A physicist asks for a few files from a couple of cartridges, in no useful order.
-fn visit(edit rng: Rng, start: Int, cartridges: [Int]) -> List<Arrival> {
+fn visit(edit rng: Rng, id: Int, start: Int, cartridges: [Int]) -> List<Arrival> {
   physicist = physicists[rng.below(physicists.size)]
+  whole = Visit { id, size: rng.between(2, 6) }
   var arrivals = List<Arrival>(), at = start
-  for _ in 0..rng.between(2, 6) {
+  for _ in 0..whole.size {
     files = files_on(cartridges[rng.below(cartridges.size)])
-    request = Request { file: files[rng.below(files.size)], physicist, asked_at: at }
+    request = Request { file: files[rng.below(files.size)], physicist, asked_at: at, visit: whole }
     arrivals.push(Arrival { at, input: :ask(request) })
     if start > 0 { at += rng.below(20) }
   }

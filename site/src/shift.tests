@@ -138,3 +138,16 @@ test "an overdue request's cartridge doesn't give way to writing while newer one
 
   expect shift.plant.logbook.entries[seen..].any(entry => entry.event is :gave_way(_, _))
 }
+
+test "an ordinary day has 87 jobs, which wait longer than their files do" {
+  shift = played(:ordinary)
+  (plant, rival) = (shift.plant, shift.rival)
+  expect plant.queue.jobs.size == 87 and plant.queue.jobs.count(job => job.is_done()) == 83
+  expect plant.job_waits().average() == 12 * 60 + 40 and rival.job_waits().average() == 21 * 60 + 9
+  expect plant.waits().average() == 7 * 60 + 58 and plant.logbook.loads == 120
+}
+
+test "a visit that the end of the shift cuts short is still asking" {
+  last = played(:record).plant.queue.jobs.last() else panic("the shift has jobs")
+  expect last.began_at == 10_785 and last.wanted.size == 1 and last.is_still_asking()
+}

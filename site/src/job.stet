@@ -1,0 +1,56 @@
+// A job is the requests of one visit. The physicist needs all of them answered.
+import ./catalog { Cartridge, TapeFile }
+
+// Each request of a visit says how many there will be. The id tells one visit from another.
+pub data Visit { id: Int, size: Int } where size >= 1
+
+// A visit of one is over as soon as it begins, so no other request can join its job.
+pub const lone_visit = Visit { id: 0, size: 1 }
+
+pub type Job {
+  pub readonly visit: Visit,
+  pub readonly physicist: Text,
+  pub readonly began_at: Int,
+
+  // This has a file for each request that's waiting, so the same one may be here twice.
+  pub readonly wanted: List<TapeFile> = [],
+  pub readonly answered: Size = 0,
+  pub readonly done_at: Int? = none,
+}
+  claim @answered + @wanted.size <= @visit.size
+  // A job is done just when all of its requests have been answered.
+  claim (@done_at is not none) == (@answered == @visit.size)
+
+pub fn Job.new(visit: Visit, physicist: Str, began_at: Int) -> Job {
+  Job { visit, physicist, began_at }
+}
+
+pub fn Job.is_done(self) -> Bool { @done_at is not none }
+
+pub fn Job.is_still_asking(self) -> Bool { @answered + @wanted.size < @visit.size }
+
+pub fn Job.waited(self, now: Int) -> Int { (@done_at else now) - @began_at }
+
+// The cartridges that it's waiting for, in the rack's order.
+pub fn Job.cartridges(self) -> List<Cartridge> {
+  var found = List<Cartridge>()
+  for file in @wanted {
+    if not found.has(file.cartridge) { found.push(file.cartridge) }
+  }
+
+  found.sorted()
+}
+
+pub fn Job.ask(edit self, file: TapeFile) {
+  proved require @is_still_asking()
+
+  @wanted.push(file)
+}
+
+pub fn Job.receive(edit self, file: TapeFile, now: Int) {
+  count = @wanted.count(other => other == file)
+  if count == 0 { return }
+  @wanted.retain(other => other != file)
+  @answered += count
+  if @answered == @visit.size { @done_at = now }
+}
