@@ -91,7 +91,15 @@ dialog.inspector { width: min(32rem, 100vw); max-width: none; }
 dialog.inspector::backdrop { background: rgb(0 0 0 / 0.2); backdrop-filter: none; }
 
 dialog.help { width: min(42rem, 100vw - 1.5rem); max-width: none; }
-dialog.report { width: min(62rem, 100vw - 1.5rem); max-width: none; }
+dialog.report { width: min(72rem, 100vw - 1.5rem); max-width: none; }
+
+/* The report has many columns, so their headings wrap and leave the room to each try's name. */
+@media (width > 40rem) {
+  .tries th, .tries th * { white-space: normal; }
+  .tries tr > :not(:first-child) { padding-inline: 0.6rem 0; }
+  .tries th:not(:first-child) * { text-align: end; }
+  .tries tr > :first-child { width: 20%; min-width: 9rem; }
+}
 
 /* The papers scroll inside a fixed height, so that the page doesn't jump as the queue changes. Nor
    may the browser scroll it to follow one of their rows. */

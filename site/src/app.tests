@@ -79,6 +79,25 @@ test "the page fits a phone, a tablet and a laptop" {
   }
 }
 
+test "the figures, the orders and the report fit once they're full of numbers" {
+  set_time_limit(120s)
+  tab = open_paused()
+  tab.click("Skip to the end")
+  for width in [360, 620, 810, 1024, 1220, 1280, 1450] {
+    tab.resize(width, 800)
+    for panel in [
+      ".figures .moving",
+      ".figures > :nth-child(3)",
+      ".controls .choice:has(.tint-calypso)",
+    ] {
+      expect not tab.overflows_horizontally(css(panel))
+    }
+
+    // On a tablet, the report's table scrolls sideways.
+    if width != 810 { expect not tab.overflows_horizontally(css(".tries")) }
+  }
+}
+
 test "nothing that someone clicks or types breaks the page" {
   set_time_limit(120s)
   tab = open_tab("/")

@@ -52,6 +52,10 @@ pub fn label(cartridge: Cartridge) -> Text {
   }
 }
 
+pub fn TapeFile.experiment(self) -> Experiment {
+  owner(@cartridge) else panic("an old file belongs to an experiment")
+}
+
 pub fn TapeFile.end(self) -> Int { @start + @size }
 
 pub fn TapeFile.name(self) -> Text { "{label(@cartridge)}/{@number.zero_pad(2)}" }

@@ -2,6 +2,7 @@
 import ./catalog { Experiment }
 import ./policy { BatchSize, LimitMinutes, Order, Policy, Priority, WriteMark }
 import ./station
+import ./wording
 
 live settings = station.shift.plant.policy
 
@@ -52,6 +53,12 @@ pub view Controls() {
 view PriorityChoice(experiment: Experiment) {
   <div class="choice">
     <span class="experiment tint-{experiment.name}">{experiment.title}</span>
+    <span class="experiment-wait" data-tip="The average wait for {experiment.title}’s files">
+      <span class="sr-only">"Average wait: "</span>
+      <span class="waited">
+        {wording.wait(station.shift.plant.waits_for(experiment).average())}
+      </span>
+    </span>
     <div class="segmented" role="group" aria-label="Priority of {experiment.title}">
       for priority in Priority.all {
         <button

@@ -38,3 +38,10 @@ test "first come, first served switches off the controls that it ignores, until 
   expect not tab.is_disabled("Argus: Low")
   expect tab.attribute("Argus: Normal", "aria-pressed") == "true"
 }
+
+test "each experiment's average wait is beside its priority" {
+  tab = open_paused()
+  expect tab.texts(css(".controls .waited")) == List.filled(4, "0m 00s")
+  tab.click("Skip to the end")
+  expect tab.texts(css(".controls .waited")) == ["7m 34s", "8m 33s", "13m 35s", "6m 49s"]
+}

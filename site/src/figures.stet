@@ -23,6 +23,13 @@ pub view Figures() {
         theirs={wording.wait(rival.waits().average())}
       />
     </div>
+    <div>
+      <Figure
+        name="Job wait"
+        ours={wording.wait(plant.job_waits().average())}
+        theirs={wording.wait(rival.job_waits().average())}
+      />
+    </div>
     <div class.alarming={plant.overdue_count() > 0}>
       <Figure
         name="Now past the limit"

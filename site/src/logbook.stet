@@ -1,5 +1,5 @@
 // What has happened so far: how each drive spent its time, who waited, and what was decided.
-import ./catalog { Cartridge, DriveId, TapeFile, drive_count }
+import ./catalog { Cartridge, DriveId, Experiment, TapeFile, drive_count }
 import ./robot { Load }
 
 pub table Activity | title: Str {
@@ -43,6 +43,7 @@ pub data Logbook {
   entries: List<Entry> = [],
   loads: Int = 0,
   waits: Waits = Waits {},
+  experiment_waits: List<Waits> = List.filled(Experiment.all.size, Waits {}),
 }
 
 // Records what the drive did in the second that starts at `now`.
@@ -58,6 +59,11 @@ pub fn Logbook.spend(edit self, drive: DriveId, activity: Activity, now: Int) {
 pub fn Logbook.note(edit self, now: Int, event: Event) {
   if event is :loaded(_) { @loads += 1 }
   @entries.push(Entry { at: now, event })
+}
+
+pub fn Logbook.count_answer(edit self, file: TapeFile, waited: Int) {
+  @waits.add(waited)
+  @experiment_waits[Int(file.experiment())].add(waited)
 }
 
 pub fn Logbook.seconds_of(self, activity: Activity) -> Int { @seconds[Int(activity)] }

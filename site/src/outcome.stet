@@ -1,5 +1,6 @@
 // How a finished shift turned out.
 import fields
+import ./catalog { Experiment }
 import ./plant { Plant }
 import ./policy { Policy }
 import ./scenario { Scenario }
@@ -8,6 +9,8 @@ import ./shift { Shift }
 pub data Score {
   moving: Int?,
   average_wait: Int?,
+  job_wait: Int?,
+  experiment_waits: List<Int?>,
   longest_wait: Int,
   loads: Int,
   unanswered: Int,
@@ -51,6 +54,8 @@ fn score(plant: Plant) -> Score {
   Score {
     moving: plant.logbook.moving_share(),
     average_wait: waits.average(),
+    job_wait: plant.job_waits().average(),
+    experiment_waits: Experiment.all.map(experiment => plant.waits_for(experiment).average()),
     longest_wait: waits.longest,
     loads: plant.logbook.loads,
     unanswered: plant.queue.requests.size,

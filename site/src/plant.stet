@@ -1,7 +1,9 @@
 // The whole installation, a second at a time. What to do next is decided in dispatch.stet, and
 // this file carries it out.
 import ./buffer { Buffer, RunSize, buffer_capacity, fits, largest_run, length_of }
-import ./catalog { Cartridge, DriveId, TapeFile, archive_count, drive_count, is_archive }
+import ./catalog {
+  Cartridge, DriveId, Experiment, TapeFile, archive_count, drive_count, is_archive,
+}
 import ./dispatch
 import ./drive { Drive, Transfer, threading_seconds }
 import ./library { Library }
@@ -149,6 +151,16 @@ pub fn Plant.waits(self) -> Waits {
   waits
 }
 
+// The same, for the files of one experiment.
+pub fn Plant.waits_for(self, experiment: Experiment) -> Waits {
+  var waits = @logbook.experiment_waits[Int(experiment)]
+  for request in @queue.requests {
+    if request.file.experiment() == experiment { waits.add(@now - request.asked_at) }
+  }
+
+  waits
+}
+
 // Open jobs count too, for the same reason.
 pub fn Plant.job_waits(self) -> Waits {
   var waits = Waits {}
@@ -256,7 +268,7 @@ fn Plant.assign(edit self, id: DriveId) {
 fn Plant.deliver(edit self, file: TapeFile) {
   for request in @queue.deliver(file, @now + 1) {
     waited = @now + 1 - request.asked_at
-    @logbook.waits.add(waited)
+    @logbook.count_answer(file, waited)
     if request.physicist == operator_name { @logbook.note(@now, :answered_operator(file, waited)) }
   }
 }

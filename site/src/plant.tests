@@ -51,6 +51,17 @@ test "one request takes two trips, a threading, a wind and a read" {
   expect plant.queue.requests.is_empty() and plant.library == Library()
 }
 
+test "an experiment's wait counts those who are still waiting, and is none if nobody has asked" {
+  var plant = Plant()
+  plant.apply(:ask(request(7, 3)))
+  run(edit plant, 600)
+  answered = plant.waits().total
+  plant.apply(:ask(request(0, 1, at: 501)))
+  plant.apply(:ask(request(31, 1, at: 590)))
+  expect Experiment.all.map(experiment => plant.waits_for(experiment).average())
+    == [(answered + 99) / 2, none, none, 10]
+}
+
 test "grouping loads each cartridge once, where first come, first served goes back and forth" {
   var grouped = with_one_drive(), in_turn = with_one_drive(policy: Policy { order: :arrival })
   for asked in [request(0, 9), request(8, 1), request(0, 2), request(8, 5)] {

@@ -102,16 +102,21 @@ pub view Report(latest: Outcome) {
   </dialog.Dialog>
 }
 
+fn experiment_column(experiment: Experiment) -> data_table.Column {
+  data_table.column(experiment.name, "{experiment.title} wait", numeric: true, has_data: false)
+}
+
 view Tries(latest: Outcome) {
   live columns = [
     data_table.column("name", "Shift", sortable: false),
     data_table.column("score.moving", "Moving data"),
     data_table.column("score.average_wait", "Average wait"),
+    data_table.column("score.job_wait", "Job wait"),
     data_table.column("score.longest_wait", "Longest wait"),
     data_table.column("score.loads", "Loads"),
     data_table.column("score.unanswered", "Still waiting"),
     data_table.column("score.lost", "Data lost"),
-  ]
+  ] + Experiment.all.map(experiment_column)
   live table = data_table.table(rows(station.outcomes, latest), row => row.name, @columns)
 
   <data_table.Table table={@table} label="Results" class="tries">
@@ -120,9 +125,14 @@ view Tries(latest: Outcome) {
         "name" => <div><b>{row.name}</b><small>{row.orders}</small></div>
         "score.moving" => "{wording.percent(row.score.moving)}"
         "score.average_wait" => "{wording.wait(row.score.average_wait)}"
+        "score.job_wait" => "{wording.wait(row.score.job_wait)}"
         "score.longest_wait" => "{wording.wait(row.score.longest_wait)}"
         "score.lost" => "{wording.gigabytes(row.score.lost)}"
-        else => "{@table.cell_text(row, field)}"
+        else => if Experiment.from_name(field) is some(experiment) {
+          "{wording.wait(row.score.experiment_waits[Int(experiment)])}"
+        } else {
+          "{@table.cell_text(row, field)}"
+        }
       }
     }
   </data_table.Table>

@@ -9,6 +9,7 @@ fn cells_of(plant: Plant) -> List<Text> {
   [
     "{plant.logbook.moving_share() else 0}%",
     wording.wait(plant.waits().average()),
+    wording.wait(plant.job_waits().average()),
     wording.wait(plant.waits().longest),
     "{plant.logbook.loads}",
     "{plant.queue.requests.size}",
@@ -23,7 +24,9 @@ test "the report sets the shift beside first come, first served" {
   shift = untouched_shift(tab)
   cells = tab.texts(css(".tries td"))
   expect tab.texts(css(".tries b")) == ["Try 1", "First come"]
-  expect cells[1..7] == cells_of(shift.plant) and cells[8..] == cells_of(shift.rival)
+  expect cells[1..8] == cells_of(shift.plant) and cells[13..20] == cells_of(shift.rival)
+  expect cells[8..12] == ["7m 34s", "8m 33s", "13m 35s", "6m 49s"]
+  expect cells[20..] == ["20m 29s", "19m 00s", "22m 38s", "17m 46s"]
   saved = (shift.rival.waits().average() else 0) - (shift.plant.waits().average() else 0)
   expect tab.has_text(css(".verdict"), "waited {wording.wait(saved)} less")
   expect tab.has_text(css(".verdict"), "No new data was lost.")
@@ -83,14 +86,14 @@ test "a shift with every drive disabled has no share to report" {
   expect tab.is_visible("The drives never got to work")
 
   // Nobody was answered, so those who were there at the start have waited all shift.
-  expect tab.texts(css(".tries td"))[3] == "3h 00m"
+  expect tab.texts(css(".tries td"))[4] == "3h 00m"
 }
 
 // Skips to the end, and reads the try's orders, its average wait and its loads from the report.
 fn finish(tab: BrowserTab) -> (Text, Text, Text) {
   tab.click("Skip to the end")
   cells = tab.texts(css(".tries td"))
-  (tab.texts(css(".tries small"))[0], cells[2], cells[4])
+  (tab.texts(css(".tries small"))[0], cells[2], cells[5])
 }
 
 test "a try is named by the orders that ran longest, and the next starts with the last ones" {
