@@ -5,6 +5,7 @@ import ./drive { Transfer }
 import ./library { Place }
 import ./planner
 import ./plant { Plant }
+import ./policy { Policy }
 import ./queue { Queue, Situation }
 import ./robot { Errand, Load }
 import ./rules
@@ -116,30 +117,32 @@ fn cartridge_to_give_up(plant: Plant) -> Cartridge? {
     }
   }
 
-  readers.min_by(cartridge => demand(plant.queue, situation, cartridge))
+  readers.min_by(cartridge => demand(plant.queue, plant.policy, situation, cartridge))
 }
 
 // An overdue cartridge outranks the rest, and then only its longest wait counts, so that newer
-// requests can't tip the choice. The rest go by how many are waiting.
-fn demand(queue: Queue, situation: Situation, cartridge: Cartridge) -> (Bool, Int) {
+// requests can't tip the choice. The rest go by whether a rushed job is waiting, and then by how
+// many requests are.
+fn demand(queue: Queue, policy: Policy, situation: Situation, cartridge: Cartridge) -> (Bool, Bool, Int) {
   claim every request in queue.requests {
     waited = situation.now - request.asked_at
     if request.file.cartridge == cartridge and waited > situation.waiting_limit {
-      result.0 and result.1 >= waited
+      result.0 and not result.1 and result.2 >= waited
     }
   }
 
   claim if result.0 {
     any request in queue.requests {
       request.file.cartridge == cartridge
-        and result.1 == situation.now - request.asked_at
-        and result.1 > situation.waiting_limit
+        and result.2 == situation.now - request.asked_at
+        and result.2 > situation.waiting_limit
     }
   }
 
   if queue.oldest_on(cartridge) is some(oldest) and situation.is_overdue(oldest) {
-    return (true, situation.now - oldest.asked_at)
+    return (true, false, situation.now - oldest.asked_at)
   }
 
-  (false, queue.waiting_on(cartridge).size)
+  has_rushed_job = policy.order != :arrival and queue.rushed_for_jobs().has(cartridge)
+  (false, has_rushed_job, queue.waiting_on(cartridge).size)
 }

@@ -16,6 +16,7 @@ pub type Job {
   pub readonly wanted: List<TapeFile> = [],
   pub readonly answered: Size = 0,
   pub readonly done_at: Int? = none,
+  pub readonly is_rushed: Bool = false,
 }
   claim @answered + @wanted.size <= @visit.size
   // A job is done just when all of its requests have been answered.
@@ -52,5 +53,7 @@ pub fn Job.receive(edit self, file: TapeFile, now: Int) {
   if count == 0 { return }
   @wanted.retain(other => other != file)
   @answered += count
-  if @answered == @visit.size { @done_at = now }
+  if @answered == @visit.size { (@done_at, @is_rushed) = (now, false) }
 }
+
+pub fn Job.set_rushed(edit self, is_rushed: Bool) { @is_rushed = is_rushed and not @is_done() }

@@ -14,8 +14,14 @@ pub table Standing | title: Str {
   gathering        | "Gathering more"
 }
 
-// The requests that one load would answer.
-pub data Batch { cartridge: Cartridge, size: Int, oldest: Request, is_rushed: Bool }
+// The requests that one load would answer. `is_rushed` is for the cartridge's own button.
+pub data Batch {
+  cartridge: Cartridge,
+  size: Int,
+  oldest: Request,
+  is_rushed: Bool,
+  has_rushed_job: Bool,
+}
 
 // Every cartridge that someone is waiting for, in the order that they'd be loaded.
 pub fn ranked_batches(queue: Queue, policy: Policy, situation: Situation) -> List<Batch> {
@@ -32,6 +38,7 @@ pub fn ranked_batches(queue: Queue, policy: Policy, situation: Situation) -> Lis
 }
 
 fn group_by_cartridge(queue: Queue) -> List<Batch> {
+  rushed_for_jobs = queue.rushed_for_jobs()
   var batches = Map<Cartridge, Batch>()
   for request in queue.requests {
     cartridge = request.file.cartridge
@@ -40,6 +47,7 @@ fn group_by_cartridge(queue: Queue) -> List<Batch> {
       size: 0,
       oldest: request,
       is_rushed: false,
+      has_rushed_job: rushed_for_jobs.has(cartridge),
     })
 
     batch.size += 1
@@ -52,7 +60,7 @@ fn group_by_cartridge(queue: Queue) -> List<Batch> {
 pub fn Batch.standing(self, policy: Policy, situation: Situation) -> Standing {
   if situation.is_overdue(@oldest) { return :overdue }
   if policy.order == :arrival { return :ready }
-  if @is_rushed { return :rushed }
+  if @is_rushed or @has_rushed_job { return :rushed }
 
   // A small batch waits for company, but leaves half of the limit for getting a drive.
   has_time = (situation.now - @oldest.asked_at) * 2 < situation.waiting_limit

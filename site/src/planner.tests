@@ -1,4 +1,5 @@
-import ./helpers { queue_of, request }
+import ./helpers { queue_of, request, request_in }
+import ./job { Visit }
 import ./library { Library }
 
 // The limit is 20 minutes, as it is in the default policy.
@@ -27,6 +28,34 @@ test "priority beats size, a rush beats priority, and the limit beats them all" 
   expect line(queue, policy, 60) == [16, 8, 0]
   expect line(queue, policy, 1201) == [0, 16, 8]
   expect line(queue, policy, 5000) == [0, 8, 16]
+}
+
+test "a rushed job rushes each cartridge that it's waiting for, for just as long as it is" {
+  (visit, policy) = (Visit { id: 1, size: 2 }, Policy { smallest_batch: 2 })
+  var queue = mixed_queue()
+  queue.add(request_in(visit, 8, 5, at: 40))
+  queue.set_job_rushed(5, true)
+  expect line(queue, policy, 60) == [8, 16, 0]
+  _ = queue.deliver(request(8, 5).file, 60)
+  expect line(queue, policy, 60) == [16, 0, 8]
+  queue.add(request_in(visit, 24, 1, at: 60))
+  expect line(queue, policy, 60) == [24, 16, 0, 8]
+  expect line(queue, policy, 1201) == [0, 24, 16, 8]
+  expect line(queue, Policy { order: :arrival }, 60) == [0, 8, 16, 24]
+  _ = queue.deliver(request(24, 1).file, 70)
+  expect not queue.jobs[4].is_rushed
+}
+
+test "a job's rush and its cartridge's are separate" {
+  var queue = mixed_queue()
+  queue.set_rushed(8, true)
+  expect not queue.jobs[1].is_rushed
+  queue.set_job_rushed(2, true)
+  queue.set_rushed(8, false)
+  expect line(queue, Policy {}, 60) == [8, 16, 0]
+  queue.set_rushed(8, true)
+  queue.set_job_rushed(2, false)
+  expect line(queue, Policy {}, 60) == [8, 16, 0]
 }
 
 test "first come, first served takes no notice of size or priority" {

@@ -22,6 +22,7 @@ pub type Input =
   | set_policy(Policy)
   | set_enabled(DriveId, Bool)
   | set_rushed(Cartridge, Bool)
+  | set_job_rushed(number: Int, Bool)
 
 pub type Plant {
   pub readonly now: Int = 0,
@@ -79,6 +80,7 @@ pub fn Plant.apply(edit self, input: Input) {
     :record(size) => @record(size)
     :set_policy(policy) => @policy = policy
     :set_rushed(cartridge, is_rushed) => @queue.set_rushed(cartridge, is_rushed)
+    :set_job_rushed(number, is_rushed) => @queue.set_job_rushed(number, is_rushed)
     :set_enabled(id, is_enabled) => {
       if @drives[id].is_enabled != is_enabled { @logbook.note(@now, :switched(id, is_enabled)) }
       @drives[id].set_enabled(is_enabled)

@@ -227,6 +227,28 @@ test "of two overdue readers the newer gives way to writing, however many reques
   expect given_up(plant) == [8]
 }
 
+// Which gives way to writing, of AR1 with nine requests and BO1 with four. Job 9 is AR1's last
+// request, and job 13 is BO1's.
+fn gives_way(orders: [Input], asked_at: Int = 0) -> List<Cartridge> {
+  var plant = Plant()
+  for id in 2..drive_count { plant.apply(:set_enabled(id, false)) }
+  for number in 1..=9 { plant.apply(:ask(request(0, number, at: asked_at))) }
+  for number in 1..=4 { plant.apply(:ask(request(8, number))) }
+  run_until(edit plant, it => it.activity(1) == :reading)
+  for order in orders { plant.apply(order) }
+  record(edit plant, 12)
+  run_until(edit plant, it => it.library.drives.has(32))
+  given_up(plant)
+}
+
+test "a reader that a rushed job is waiting for gives way last, of those with nothing overdue" {
+  expect gives_way([:set_job_rushed(13, true)]) == [0]
+  expect gives_way([:set_job_rushed(13, true), :set_job_rushed(9, true)]) == [8]
+  expect gives_way([:set_job_rushed(13, true)], asked_at: -2000) == [8]
+  expect gives_way([:set_job_rushed(13, true), :set_policy(Policy { order: :arrival })]) == [8]
+  expect gives_way([:set_rushed(8, true)]) == [8]
+}
+
 test "newer requests don't break a tie between overdue readers" {
   var plant = Plant()
   for id in 2..drive_count { plant.apply(:set_enabled(id, false)) }
@@ -315,6 +337,7 @@ type Move =
   | fill_with(RunSize)
   | toggle(DriveId)
   | rush(u8)
+  | rush_job(u8, Bool)
   | choose(Order, LimitMinutes, BatchSize, WriteMark)
   | pass(u8)
 
@@ -327,6 +350,9 @@ fn play(edit plant: Plant, move: Move) {
     :fill_with(size) => for _ in 0..10 { plant.apply(:record(size)) }
     :toggle(id) => plant.apply(:set_enabled(id, not plant.drives[id].is_enabled))
     :rush(cartridge) => plant.apply(:set_rushed(Int(cartridge % 32), true))
+    :rush_job(number, is_rushed) => if not plant.queue.jobs.is_empty() {
+      plant.apply(:set_job_rushed(Int(number) % plant.queue.jobs.size + 1, is_rushed))
+    }
     :choose(order, limit_minutes, smallest_batch, write_mark) => {
       plant.apply(:set_policy(Policy { order, limit_minutes, smallest_batch, write_mark }))
     }

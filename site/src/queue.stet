@@ -17,7 +17,7 @@ pub data Request {
 pub type Queue {
   pub readonly requests: List<Request>,
 
-  // Every job so far, done or not, in the order that they began.
+  // Every job so far, done or not, in the order that they began. Their numbers count from 1.
   pub readonly jobs: List<Job>,
 }
   // The oldest request comes first.
@@ -80,6 +80,16 @@ pub fn Queue.waiting_on(self, cartridge: Cartridge) -> List<Request> {
   @requests.filter(request => request.file.cartridge == cartridge)
 }
 
+// The cartridges that some rushed job is waiting for.
+pub fn Queue.rushed_for_jobs(self) -> List<Cartridge> {
+  var found = List<Cartridge>()
+  for job in @jobs {
+    if job.is_rushed { found.append(job.cartridges()) }
+  }
+
+  found
+}
+
 pub fn Queue.add(edit self, request: Request) {
   claim is_permutation(@requests, old @requests + [request])
 
@@ -120,4 +130,8 @@ pub fn Queue.set_rushed(edit self, cartridge: Cartridge, is_rushed: Bool) {
   for edit request in @requests {
     if request.file.cartridge == cartridge { request.is_rushed = is_rushed }
   }
+}
+
+pub fn Queue.set_job_rushed(edit self, number: Int, is_rushed: Bool) {
+  @jobs[number - 1].set_rushed(is_rushed)
 }

@@ -151,3 +151,48 @@ test "a visit that the end of the shift cuts short is still asking" {
   last = played(:record).plant.queue.jobs.last() else panic("the shift has jobs")
   expect last.began_at == 10_785 and last.wanted.size == 1 and last.is_still_asking()
 }
+
+test "first come, first served takes no notice of rushed jobs" {
+  var shift = Shift(:record, Policy {})
+  while not shift.is_over() {
+    for number in 1..=shift.plant.queue.jobs.size by 2 {
+      shift.apply(:set_job_rushed(number, true))
+    }
+
+    shift.advance(300)
+  }
+
+  untouched = played(:record)
+  expect shift.rival.logbook == untouched.rival.logbook
+  expect shift.plant.logbook != untouched.plant.logbook
+}
+
+// The loads, the total wait and the data lost, with a rush and an outage along the way.
+fn troubled(scenario: Scenario, policy: Policy) -> (Int, Int, Int) {
+  var shift = Shift(scenario, policy)
+  shift.advance(700)
+  shift.apply(:set_rushed(13, true))
+  shift.apply(:set_enabled(2, false))
+  shift.advance(2000)
+  shift.apply(:set_enabled(2, true))
+  shift.advance(shift_seconds)
+  (shift.plant.logbook.loads, shift.plant.waits().total, shift.plant.buffer.lost)
+}
+
+// These figures are from the program as it was before it knew of jobs.
+test "jobs change nothing unless they're rushed or read by job" {
+  in_turn = Policy { order: :arrival, limit_minutes: 10 }
+  picky = Policy {
+    smallest_batch: 4,
+    limit_minutes: 10,
+    write_mark: 90,
+    priorities: [:high, :low, :normal, :low],
+  }
+
+  expect Scenario.all.map(scenario => troubled(scenario, Policy {}))
+    == [(112, 187_829, 0), (101, 696_698, 0), (92, 323_427, 0)]
+  expect Scenario.all.map(scenario => troubled(scenario, in_turn))
+    == [(137, 634_353, 0), (147, 1_679_836, 0), (106, 586_862, 0)]
+  expect Scenario.all.map(scenario => troubled(scenario, picky))
+    == [(120, 266_583, 102), (106, 696_871, 52), (94, 283_991, 1347)]
+}
