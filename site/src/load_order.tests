@@ -53,3 +53,10 @@ test "a high priority moves an experiment's cartridges to the front" {
   expect order_on(tab)[..count].all(name => name.starts_with("CA"))
   expect tab.count(css(".standing", text: "High priority")) == count
 }
+
+test "by job puts first the cartridges that would finish jobs" {
+  tab = open_paused()
+  tab.click("By job")
+  expect order_on(tab)[..5] == ["CA7", "DE2", "BO6", "AR7", "AR5"]
+  expect not tab.is_disabled("Argus: High") and not tab.is_disabled("Rush CA7")
+}

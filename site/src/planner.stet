@@ -1,6 +1,6 @@
 // Chooses which cartridge to load and which file to read. These are only proposals: a load still
 // has to get past `Queue.may_load` when the robot reaches the drive.
-import ./catalog { Cartridge, TapeFile }
+import ./catalog { Cartridge, TapeFile, cartridge_count }
 import ./policy { Policy, Priority }
 import ./queue { Queue, Request, Situation }
 
@@ -28,13 +28,38 @@ pub fn ranked_batches(queue: Queue, policy: Policy, situation: Situation) -> Lis
   var batches = group_by_cartridge(queue)
   if policy.order == :arrival { return batches }
 
+  tallies = if policy.order == :by_job { tally_jobs(queue, situation) } else { [] }
+
   // The sort is stable, so the batch with the oldest request wins a tie.
   batches.sort_by(batch => {
     standing = batch.standing(policy, situation)
-    (Int(standing), if standing is :overdue | :rushed { 0 } else { -batch.size })
+    if standing is :overdue | :rushed { return (Int(standing), 0, 0) }
+    if policy.order == :grouped { return (Int(standing), -batch.size, 0) }
+    tally = tallies[batch.cartridge]
+    (Int(standing), -tally.would_finish, -tally.waiting)
   })
 
   batches
+}
+
+// How many jobs are waiting for a cartridge, and how many of those need no other load.
+data JobTally { waiting: Int = 0, would_finish: Int = 0 }
+
+// This has a tally for each cartridge.
+fn tally_jobs(queue: Queue, situation: Situation) -> List<JobTally> {
+  var tallies = List.filled(cartridge_count, JobTally {})
+  for job in queue.jobs {
+    if job.is_done() { continue }
+    wanted = job.cartridges()
+    for cartridge in wanted {
+      tallies[cartridge].waiting += 1
+      if wanted.all(other => other == cartridge or situation.mounted.has(other)) {
+        tallies[cartridge].would_finish += 1
+      }
+    }
+  }
+
+  tallies
 }
 
 fn group_by_cartridge(queue: Queue) -> List<Batch> {
@@ -108,7 +133,7 @@ pub fn next_read(
   }
 
   match policy.order {
-    :grouped => next_along_tape(queue, situation, cartridge, head)
+    :grouped | :by_job => next_along_tape(queue, situation, cartridge, head)
     :arrival => next_in_line(queue, situation, cartridge, head)
   }
 }

@@ -58,6 +58,38 @@ test "a job's rush and its cartridge's are separate" {
   expect line(queue, Policy {}, 60) == [8, 16, 0]
 }
 
+// Each job has one request on each of its cartridges, and they begin a second apart.
+fn queue_of_jobs(jobs: [List<Cartridge>]) -> Queue {
+  var queue = Queue()
+  for id, cartridges in jobs {
+    for at, cartridge in cartridges {
+      queue.add(request_in(Visit { id, size: cartridges.size }, cartridge, at + 1, at: id))
+    }
+  }
+
+  queue
+}
+
+test "by job ranks by the jobs finished, then by the jobs waiting, and then by age" {
+  queue = queue_of_jobs([[0, 1, 0, 0], [2, 1], [3, 1], [4, 4], [8], [8]])
+  policy = Policy { order: :by_job }
+  expect line(queue, policy, 60) == [8, 4, 1, 0, 2, 3]
+
+  // With AR2 in a drive, each of the first three jobs needs only one more load.
+  expect ranked_batches(queue, policy, at_time(60, mounted: [1])).map(batch => batch.cartridge)
+    == [8, 0, 2, 3, 4, 1]
+}
+
+test "by job keeps to the statuses, and takes the overdue and the rushed by age" {
+  var queue = queue_of_jobs([[0, 1], [2], [8], [8]])
+  policy = Policy { order: :by_job }
+  expect line(queue, Policy { ..policy, priorities: [:normal, :low, :normal, :normal] }, 60)
+    == [2, 0, 1, 8]
+  expect line(queue, policy, 5000) == [0, 1, 2, 8]
+  for cartridge in [8, 1] { queue.set_rushed(cartridge, true) }
+  expect line(queue, policy, 60) == [1, 8, 2, 0]
+}
+
 test "first come, first served takes no notice of size or priority" {
   policy = Policy { order: :arrival, priorities: [:low, :high, :high, :high] }
   expect line(mixed_queue(), policy, 60) == [0, 8, 16]

@@ -5,6 +5,7 @@ import ./catalog { Cartridge, Experiment, drive_count, owner }
 pub table Order | title: Str {
   grouped       | "By cartridge"
   arrival       | "First come"
+  by_job        | "By job"
 }
 
 pub table Priority | title: Str {
@@ -32,7 +33,7 @@ pub const drained_percent = 10
 // First come ignores the smallest batch and the priorities, so they don't tell its orders apart.
 pub fn Policy.in_effect(self) -> Policy {
   match @order {
-    :grouped => self
+    :grouped | :by_job => self
     :arrival => Policy { order: :arrival, limit_minutes: @limit_minutes, write_mark: @write_mark }
   }
 }

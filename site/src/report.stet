@@ -32,6 +32,7 @@ fn orders(tried: Outcome) -> Text {
   reading = match policy.order {
     :arrival => "first come"
     :grouped => "batch {policy.smallest_batch}{priorities(policy)}"
+    :by_job => "by job, batch {policy.smallest_batch}{priorities(policy)}"
   }
 
   part = if tried.seconds_in_force < shift_seconds {

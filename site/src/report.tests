@@ -119,6 +119,20 @@ test "a try names each experiment that isn't on Normal, unless it's read first c
   expect finish(tab).0 == "first come, limit 20 min, write at 40%"
 }
 
+test "by job is named in front of the other orders, and shortens the wait for jobs" {
+  set_time_limit(120s)
+  (scenario, waits, loads) = each(
+    ("Ordinary day", ["8m 22s", "9m 53s"], "121"),
+    ("Conference rush", ["19m 03s", "24m 07s"], "108"),
+    ("Record beam", ["14m 38s", "17m 57s"], "99"),
+  )
+  tab = open_paused()
+  tab.type("Scenario", scenario)
+  tab.click("By job")
+  expect finish(tab) == ("by job, batch 1, limit 20 min, write at 40%", waits[0], loads)
+  expect tab.texts(css(".tries td"))[3] == waits[1]
+}
+
 test "separate stretches of the same orders add up" {
   set_time_limit(120s)
   tab = open_paused()
@@ -166,6 +180,10 @@ const worded_orders: List<(Policy, Text)> = [
     "batch 1, Boreas low, Calypso high, limit 20 min, write at 40%",
   ),
   (Policy { order: :arrival, limit_minutes: 5 }, "first come, limit 5 min, write at 40%"),
+  (
+    Policy { order: :by_job, priorities: [:normal, :low, :high, :normal] },
+    "by job, batch 1, Boreas low, Calypso high, limit 20 min, write at 40%",
+  ),
   (Policy { order: :arrival }, "first come, limit 20 min, write at 40%"),
   (
     Policy { order: :arrival, smallest_batch: 4, priorities: [:high, :normal, :normal, :low] },
@@ -175,7 +193,7 @@ const worded_orders: List<(Policy, Text)> = [
 
 // Whole half hours make ties likely, and a stretch may be only a second long, or not even that.
 data Stretch { choice: Int, half_hours: Int, has_extra_second: Bool }
-  where 0 <= choice < 6 and 0 <= half_hours <= 3
+  where 0 <= choice < 7 and 0 <= half_hours <= 3
 
 // This writes down the words for every second, and counts them at the end.
 fn check_name(stretches: [Stretch]) {
@@ -209,8 +227,8 @@ test "whenever the orders change, a try's name says which ran longest, and for h
 
 test "orders that are worded alike add up, and those that never ran don't win a tie" {
   stretches = each(
-    [(0, 2), (4, 1), (5, 2), (1, 1)],
-    [(4, 1), (5, 0), (5, 3), (4, 2)],
+    [(0, 2), (5, 1), (6, 2), (1, 1)],
+    [(5, 1), (6, 0), (6, 3), (5, 2)],
     [(0, 0), (1, 0), (2, 3), (1, 3)],
   )
   check_name(stretches.map(((choice, half_hours)) => Stretch {

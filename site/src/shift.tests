@@ -63,13 +63,23 @@ test "the rival gets the same work and orders, so it ties with first come, first
 // This works out the waiting rule afresh from what can be seen from outside, without the code's
 // own idea of which cartridges count as loaded.
 test "in a hard shift, nobody past the limit sees a newer request's cartridge loaded first" {
-  var shift =
-    Shift(:conference, Policy { limit_minutes: 10, priorities: [:high, :low, :normal, :low] })
+  set_time_limit(120s)
+  (order, rushes_jobs) = (each(Order.grouped, Order.by_job), each(false, true))
+  var shift = Shift(:conference, Policy {
+    order,
+    limit_minutes: 10,
+    priorities: [:high, :low, :normal, :low],
+  })
+
   var loads_past_limit = 0
   while not shift.is_over() {
     (now, drives, requests) =
       (shift.plant.now, shift.plant.library.drives, shift.plant.queue.requests)
     if now % 700 == 0 { shift.apply(:set_enabled(2, now % 1400 == 0)) }
+    if rushes_jobs and now % 200 == 0 {
+      shift.apply(:set_job_rushed(shift.plant.queue.jobs.size, true))
+    }
+
     shift.advance(1)
     for id, held in shift.plant.library.drives {
       if held == drives[id] { continue }
