@@ -23,7 +23,7 @@ pub type Shift {
   pub readonly seconds_under: Map<Policy, Int> = Map(),
 
   // What's still to arrive, with the next one last.
-  upcoming: List<Arrival>,
+  pub readonly upcoming: List<Arrival>,
 
   // Every state that each plant has been in. These are only for the claims, and aren't stored.
   history: ProofOnly<List<Plant>> = proof_only([Plant()]),
