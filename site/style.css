@@ -71,10 +71,10 @@ html, body { background: #0d1018; }
 /* A cartridge's label, where it's named in a table or a list. */
 .tag { padding: 0.1rem 0.4rem; border: 0; border-radius: 4px; background: var(--tint); color: #14181f; font: 700 0.8rem var(--font-mono); }
 
-.load-order { max-height: 100%; margin: 0; padding: 0; border: 0; }
-.load-order td, .files td { padding-block: 0.25rem; }
-.load-order tr > :first-child { padding-inline-start: 0.85rem; }
-.load-order td:last-child { padding-inline-end: 0.85rem; }
+.load-order, .job-list { max-height: 100%; margin: 0; padding: 0; border: 0; }
+.load-order td, .job-list td, .files td { padding-block: 0.25rem; }
+:is(.load-order, .job-list) tr > :first-child { padding-inline-start: 0.85rem; }
+:is(.load-order, .job-list) td:last-child { padding-inline-end: 0.85rem; }
 
 /* A narrow table drops its tapes, and then its turns and counts, so that Rush stays in reach. */
 @container (max-width: 52rem) {
@@ -85,6 +85,32 @@ html, body { background: #0d1018; }
   .load-order tr > :is(:nth-child(1), :nth-child(4)) { display: none; }
   .load-order tr > * { padding-inline: 0.2rem; font-size: 0.8rem; }
   .load-order td:last-child { padding-inline-end: 0.3rem; }
+}
+
+/* The list of jobs closes up where its panel is narrow, and on a phone gives each job two lines. */
+@media (max-width: 76rem) {
+  .job-list tr > * { padding-inline: 0.5rem; font-size: 0.8rem; }
+}
+
+@media (max-width: 40rem) {
+  .job-list { scroll-padding-top: 4rem; }
+  .job-list :is(table, thead, tbody) { display: block; }
+  .job-list thead { position: sticky; top: 0; z-index: 1; background: var(--panel); }
+  .job-list tr {
+    display: grid;
+    grid-template:
+      "job physicist answered wait     rush"
+      "job wanted    expected expected rush" / 2.7rem minmax(0, 1fr) 4.9rem 3.3rem 3.7rem;
+    align-items: center;
+    padding: 0.3rem 0.4rem;
+    border-bottom: 1px solid var(--line);
+  }
+  .job-list tr > :is(th, td):nth-child(n) { width: auto; min-width: 0; height: auto; padding: 0; border: 0; box-shadow: none; }
+  .job-list tr > :nth-child(1) { grid-area: job; justify-self: center; }
+  .job-list tr > :nth-child(4) { grid-area: wanted; }
+  .job-list tr > :nth-child(6) { grid-area: expected; justify-self: end; }
+  .job-list tr > :nth-child(7) { grid-area: rush; justify-self: end; }
+  .job-list tr > td:only-child { grid-column: 1 / -1; margin-block: 2rem; }
 }
 
 dialog.inspector { width: min(32rem, 100vw); max-width: none; }
@@ -107,6 +133,9 @@ dialog.report { width: min(72rem, 100vw - 1.5rem); max-width: none; }
 .papers [role="tablist"] { margin: 0; padding-inline: 0.85rem; }
 .papers .hint { position: absolute; top: 0.5rem; right: 0.85rem; margin: 0; color: var(--muted-foreground); font-size: 0.8rem; }
 .papers [role="tabpanel"] { margin: 0; padding: 0; overflow: auto; container-type: inline-size; }
+
+/* Chromium restyles all that's in a container on every frame, which is too slow with many jobs. */
+.papers [role="tabpanel"]:has(> .jobs) { container-type: normal; }
 
 .floor { display: grid; grid-template-columns: minmax(0, 58fr) minmax(0, 46fr) minmax(0, 19fr); gap: 0.75rem; }
 .desk { display: grid; grid-template-columns: minmax(0, 1fr) 22rem; gap: 0.75rem; }

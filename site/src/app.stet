@@ -11,6 +11,7 @@ import ./figures { Figures }
 import ./hall { Hall }
 import ./help { Help }
 import ./inspector { Inspector }
+import ./job_list { JobList }
 import ./load_order { LoadOrder }
 import ./report { Report }
 import ./shift { Shift }
@@ -27,6 +28,7 @@ claim never uses Shift.new except [station.start, station.first_shift]
 
 table Paper  | title: Str {
   load_order | "Load order"
+  jobs       | "Jobs"
   decisions  | "Decisions"
 }
 
@@ -74,6 +76,7 @@ view Papers() {
     <tabs.Panel id="papers">
       match @open {
         :load_order => <LoadOrder/>
+        :jobs => <JobList/>
         :decisions => <Decisions/>
       }
     </tabs.Panel>

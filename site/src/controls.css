@@ -5,7 +5,7 @@ fieldset { display: grid; gap: 0.3rem; min-width: 0; margin: 0; padding: 0; bord
 fieldset fieldset:disabled :is(.experiment, .slider span, b, small) { opacity: 0.45; }
 
 .choice { display: flex; align-items: center; justify-content: space-between; }
-.choice .segmented { width: 15.5rem; }
+.choice .segmented { width: 15rem; }
 .choice .experiment-wait + .segmented { width: 11.5rem; }
 .choice button { flex: auto; min-height: 1.6rem; padding: 0 0.4rem; font-size: 0.8rem; }
 .experiment { color: var(--tint); font-weight: 600; }

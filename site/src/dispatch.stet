@@ -123,7 +123,12 @@ fn cartridge_to_give_up(plant: Plant) -> Cartridge? {
 // An overdue cartridge outranks the rest, and then only its longest wait counts, so that newer
 // requests can't tip the choice. The rest go by whether a rushed job is waiting, and then by how
 // many requests are.
-fn demand(queue: Queue, policy: Policy, situation: Situation, cartridge: Cartridge) -> (Bool, Bool, Int) {
+fn demand(
+  queue: Queue,
+  policy: Policy,
+  situation: Situation,
+  cartridge: Cartridge,
+) -> (Bool, Bool, Int) {
   claim every request in queue.requests {
     waited = situation.now - request.asked_at
     if request.file.cartridge == cartridge and waited > situation.waiting_limit {

@@ -76,13 +76,17 @@ pub view LoadOrder() {
         "requests" => <span class="requests">"{line.requests}"</span>
         "waited" => <span class="waited">{wording.wait(line.waited)}</span>
         "standing" => <Status line={line}/>
-        else => <RushButton cartridge={line.cartridge} is_rushed={line.is_rushed}/>
+        else => <RushButton
+          name={label(line.cartridge)}
+          is_rushed={line.is_rushed}
+          on.press={station.give(:set_rushed(line.cartridge, not line.is_rushed))}
+        />
       }
     }
   </data_table.Table>
 }
 
-view CartridgeButton(cartridge: Cartridge) {
+pub view CartridgeButton(cartridge: Cartridge) {
   <button
     class="plain tag {tint(cartridge)}"
     aria-label="Look at {label(cartridge)}"
@@ -100,13 +104,13 @@ view Status(line: Line) {
   </span>
 }
 
-view RushButton(cartridge: Cartridge, is_rushed: Bool) {
+pub view RushButton(name: Str, is_rushed: Bool, on.press) {
   <button
     class="small rush"
-    aria-label="Rush {label(cartridge)}"
+    aria-label="Rush {name}"
     aria-pressed={is_rushed}
     disabled={station.shift.plant.policy.order == :arrival or station.shift.is_over()}
-    on.click={station.give(:set_rushed(cartridge, not is_rushed))}
+    on.click={on.press()}
   >
     "Rush"
   </button>

@@ -23,6 +23,9 @@ var is_paused = false
 // How far the clock is into the plant's next second, which lets the robot glide.
 pub var fraction = 0.0
 
+// This goes up whenever the operator gives an order or starts a shift.
+pub var changes = 0
+
 pub var inspected: Cartridge? = none
 
 pub var outcomes = List<Outcome>()
@@ -32,9 +35,10 @@ pub live is_running = not @is_paused and not @shift.is_over()
 
 // The clock stands still for the question, but isn't paused, so it goes on as it was afterward.
 pub live is_asking = ask_to_start.running
+pub live is_ticking = @is_running and not @is_asking
 
 task keep_time {
-  run while @is_running and not @is_asking
+  run while @is_ticking
 
   var last_frame = await Window.next_frame()
   loop {
@@ -92,6 +96,7 @@ fn start(scenario: Scenario) {
   // Starting from a finished shift is a wish to see one run, however that one was left.
   if @shift.is_over() { @is_paused = false }
   @shift = Shift(scenario, @shift.plant.policy)
+  @changes += 1
   @fraction = 0.0
   @shows_report = false
   advise.stop()
@@ -129,7 +134,9 @@ pub fn change_speed(steps: Int) {
 }
 
 pub fn give(input: Input) {
-  if not @shift.is_over() { @shift.apply(input) }
+  if @shift.is_over() { return }
+  @shift.apply(input)
+  @changes += 1
 }
 
 pub fn ask_for(file: TapeFile) {

@@ -1,8 +1,10 @@
 // How the plant's numbers and doings are put into words.
 import ./buffer { Run }
 import ./catalog { DriveId, TapeFile, label }
+import ./forecast { Expected }
 import ./plant { Plant }
 import ./robot { Purpose }
+import ./scenario { shift_seconds }
 
 const first_hour = 8
 
@@ -19,6 +21,14 @@ pub fn wait(seconds: Int?) -> Text {
 }
 
 expect [wait(59), wait(3599), wait(3900)] == ["0m 59s", "59m 59s", "1h 05m"]
+
+pub fn expected(when: Expected) -> Text {
+  match when {
+    :at(second) => clock_with_seconds(second)
+    :after_shift => "After {clock(shift_seconds)}"
+    :still_asking => "Still asking"
+  }
+}
 
 pub fn percent(share: Int?) -> Text {
   if share is some(number) { "{number}%" } else { "–" }

@@ -1,0 +1,218 @@
+import test_tabs { BrowserTab, css, wait }
+import ./pages { now_on, open_paused, play_until }
+import ./policy { Policy }
+import ./shift { Shift }
+
+with test_tabs
+
+fn open_jobs() -> BrowserTab {
+  tab = open_paused()
+  tab.click("Jobs")
+  tab
+}
+
+fn column_on(tab: BrowserTab, number: Int) -> List<Text> {
+  tab.texts(css(".job-list td:nth-child({number})"))
+}
+
+fn listed(tab: BrowserTab) -> List<Int> { column_on(tab, 1).filter_map(shown => shown.to_int()) }
+
+// The physicist, the requests answered, the cartridges wanted, the wait and Expected.
+fn job_on(tab: BrowserTab, number: Int) -> List<Text> {
+  at = listed(tab).find(number) else panic("the job is listed")
+  row = ".job-list tbody tr:nth-of-type({at + 1})"
+  cells = tab.texts(css("{row} td"))
+  [cells[1], cells[2], tab.texts(css("{row} .tag")).join(" "), cells[4], cells[5]]
+}
+
+fn expected_of(tab: BrowserTab, number: Int) -> Text { job_on(tab, number)[4] }
+
+// Each cartridge in the load order, with its status.
+fn load_order_on(tab: BrowserTab) -> List<(Text, Text)> {
+  tab.click("Load order")
+  (names, standings) = (tab.texts(css(".load-order .tag")), tab.texts(css(".standing")))
+  tab.click("Jobs")
+  List.filled_by(names.size, at => (names[at], standings[at]))
+}
+
+fn is_pressed(tab: BrowserTab, button: Str) -> Bool {
+  tab.attribute(button, "aria-pressed") == "true"
+}
+
+test "the shift opens with nine jobs, and a request of the operator's is a tenth" {
+  tab = open_jobs()
+  expect tab.is_visible("Requests that are still to come can change the expected times.")
+  expect listed(tab) == [1, 2, 3, 4, 5, 6, 7, 8, 9] and not tab.is_checked("Show done jobs")
+  expect job_on(tab, 1) == ["Eriksen", "0 of 3", "AR1 BO6", "0m 00s", "08:17:59"]
+  expect job_on(tab, 2)[..2] == ["Jansen", "0 of 6"] and expected_of(tab, 2) == "08:08:32"
+  expect job_on(tab, 4)[0] == "Jansen"
+  tab.click("Cartridge CA1")
+  tab.click("Request CA1/01")
+  tab.click("Close")
+  expect job_on(tab, 10) == ["you", "0 of 1", "CA1", "0m 00s", "08:19:54"]
+  for number in 1..=4 { tab.click("Drive {number} enabled") }
+  expect column_on(tab, 6) == List.filled(10, "After 11:00")
+}
+
+test "a job is still asking until its last request, which can put other jobs back" {
+  set_time_limit(120s)
+  tab = open_jobs()
+  play_until(tab, 66)
+  expect job_on(tab, 10) == ["Petrov", "0 of 2", "DE1", "0m 00s", "Still asking"]
+  expect expected_of(tab, 8) == "08:20:20"
+  play_until(tab, 68)
+  expect expected_of(tab, 10) == "08:19:38" and expected_of(tab, 8) == "08:21:50"
+}
+
+test "while nobody asks for more, jobs are done when expected, and then shown only on demand" {
+  set_time_limit(120s)
+  tab = open_jobs()
+  play_until(tab, 13 * 60)
+  expect job_on(tab, 3)[1..] == ["3 of 4", "BO6", "13m 00s", "08:21:43"]
+  expect expected_of(tab, 1) == "08:26:05"
+  play_until(tab, 26 * 60 + 10)
+  expect not listed(tab).has(1) and not listed(tab).has(3)
+  tab.click("Show done jobs")
+  expect job_on(tab, 3)[1..] == ["4 of 4", "", "21m 43s", "Done 08:21:43"]
+  expect expected_of(tab, 1) == "Done 08:26:05" and not tab.is_visible("Rush job 1")
+}
+
+test "the list says so when every job is done" {
+  set_time_limit(120s)
+  tab = open_jobs()
+  play_until(tab, 2895)
+  expect tab.is_visible("Every job so far is done.")
+}
+
+test "at the end every job is listed, and those that are open can't be rushed" {
+  set_time_limit(120s)
+  tab = open_jobs()
+  tab.click("Show done jobs")
+  tab.click("Skip to the end")
+  tab.click("Look around")
+  expect listed(tab) == List.filled_by(87, at => at + 1)
+  expect column_on(tab, 6).count(shown => shown.starts_with("Done")) == 83
+  tab.click("Show done jobs")
+  expect column_on(tab, 6) == List.filled(4, "After 11:00") and tab.is_disabled("Rush job 87")
+}
+
+test "a rushed job's cartridges go first, without their own buttons being pressed" {
+  set_time_limit(120s)
+  tab = open_jobs()
+  tab.click("Rush job 1")
+  expect load_order_on(tab)[..3] == [("BO6", "Rushed"), ("AR1", "Rushed"), ("AR7", "Ready")]
+  tab.click("Load order")
+  expect not is_pressed(tab, "Rush BO6") and not is_pressed(tab, "Rush AR1")
+  tab.click("Jobs")
+  expect is_pressed(tab, "Rush job 1") and expected_of(tab, 1) == "08:02:40"
+  tab.click("Show done jobs")
+  play_until(tab, 160)
+  expect expected_of(tab, 1) == "Done 08:02:40"
+
+  // This one gains because its cartridges give way to writing last.
+  tab.click("Start over")
+  expect not is_pressed(tab, "Rush job 1") and expected_of(tab, 5) == "08:04:48"
+  tab.click("Rush job 5")
+  expect expected_of(tab, 5) == "08:04:36"
+  play_until(tab, 276)
+  expect expected_of(tab, 5) == "Done 08:04:36"
+}
+
+test "a rush covers a job's later requests, until it's pressed again" {
+  set_time_limit(120s)
+  tab = open_jobs()
+  play_until(tab, 152)
+  tab.click("Rush job 12")
+  expect job_on(tab, 12)[0] == "Okafor" and job_on(tab, 12)[2] == "AR8"
+  play_until(tab, 153)
+  expect job_on(tab, 12)[2] == "AR6 AR8" and load_order_on(tab).has(("AR6", "Rushed"))
+  tab.click("Rush job 12")
+  expect load_order_on(tab).has(("AR6", "Ready"))
+}
+
+test "a rushed job doesn't get past those that are over the limit" {
+  set_time_limit(120s)
+  tab = open_jobs()
+  tab.type("Waiting limit", "5")
+  play_until(tab, 360)
+  expect load_order_on(tab)[10].0 == "DE1" and expected_of(tab, 10) == "08:23:04"
+  tab.click("Rush job 10")
+  expect load_order_on(tab)[9] == ("DE1", "Rushed") and expected_of(tab, 10) == "08:23:04"
+  expect load_order_on(tab)[..9].all(line => line.1 == "Past the limit")
+}
+
+test "first come disables a job's Rush and ignores it, until it's left" {
+  tab = open_jobs()
+  tab.click("First come")
+  unrushed = column_on(tab, 6)
+  tab.click("Reset")
+  tab.click("Rush job 9")
+  rushed = column_on(tab, 6)
+  tab.click("First come")
+  expect tab.is_disabled("Rush job 9") and column_on(tab, 6) == unrushed
+  tab.click("Reset")
+  expect is_pressed(tab, "Rush job 9") and column_on(tab, 6) == rushed
+}
+
+test "while the clock runs, Expected is at most a real second old" {
+  set_time_limit(120s)
+  tab = open_jobs()
+  tab.click("Play")
+  var shift = Shift(:ordinary, Policy {}), truths = List<Text>()
+  for _ in 0..40 {
+    while truths.size <= now_on(tab) {
+      truths.push(wording.expected(forecast.of(shift.plant, shift.upcoming)[0]))
+      shift.advance(1)
+    }
+
+    // At 20×, a real second is 20 of the shift's.
+    expect truths[max(0, truths.size - 21)..].has(expected_of(tab, 1))
+    wait(250ms)
+  }
+
+  expect Set.of(truths).size > 3
+}
+
+test "while the clock runs, an order or a new shift shows in Expected at once" {
+  tab = open_jobs()
+  tab.click("Play")
+  tab.click("Rush job 1")
+  expect expected_of(tab, 1) == "08:02:40"
+  tab.click("Start over")
+  expect expected_of(tab, 1) == "08:17:59"
+}
+
+test "the jobs can be worked by keyboard, and the focus stays in the panel when one is done" {
+  set_time_limit(120s)
+  tab = open_paused()
+  tab.press_in("Load order", "right")
+  tab.focus("Look at AR1")
+  tab.press("enter")
+  expect tab.attribute(css(".inspector"), "aria-label") == "Cartridge AR1"
+  tab.press("escape")
+  for key in ["tab", "tab", "space"] { tab.press(key) }
+  expect tab.is_focused("Rush job 1") and is_pressed(tab, "Rush job 1")
+  tab.press("p")
+  while now_on(tab) < 160 {
+    expect tab.is_focused("Rush job 1")
+    wait(250ms)
+  }
+
+  expect not listed(tab).has(1) and tab.count(css(".papers :focus")) == 1
+  tab.press_in("Show done jobs", "space")
+  expect listed(tab).has(1)
+}
+
+test "the jobs fit a phone, a tablet and a laptop, with nothing left out" {
+  set_time_limit(120s)
+  tab = open_jobs()
+  tab.click("Show done jobs")
+  play_until(tab, 900)
+  wide = job_on(tab, 1)
+  for width in [360, 641, 800, 993, 1220, 1280] {
+    tab.resize(width, 800)
+    expect not tab.overflows_horizontally(css("html"))
+    expect not tab.overflows_horizontally(css(".job-list"))
+    expect job_on(tab, 1) == wide and tab.is_visible("Rush job 1")
+  }
+}
