@@ -27,7 +27,7 @@ svg:has(.carried:focus-visible) .gripper .case { stroke: white; stroke-width: 2.
 .overdue .case { stroke: var(--alarm); stroke-width: 2.5; }
 
 .rail { stroke: #39445c; stroke-width: 3; stroke-linecap: round; }
-.robot { pointer-events: none; }
+.robot, .mast { pointer-events: none; }
 .mast { fill: #aab3c5; opacity: 0.8; }
 .truck { fill: var(--changing); }
 .fingers { fill: none; stroke: var(--changing); stroke-width: 4; stroke-linecap: round; stroke-linejoin: round; }

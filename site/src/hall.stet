@@ -36,6 +36,7 @@ pub view Hall() {
     >
       <Rack/>
       for id in 0..drive_count { <Bay id={id}/> }
+      <Mast/>
       for cartridge in 0..cartridge_count { <Handle cartridge={cartridge}/> }
       <Gantry/>
     </svg>
@@ -84,18 +85,24 @@ fn robot_position() -> Point {
   Point { x: from.x + (to.x - from.x) * eased, y: from.y + (to.y - from.y) * eased }
 }
 
+// The mast stands in line with a column's badges, so it's drawn behind the cartridges.
+view Mast() {
+  live x = robot_position().x - 33.0
+
+  <rect class="mast" x={@x} y="5" width="6" height={height - 10.0}/>
+}
+
 view Gantry() {
   live at = robot_position()
 
   <path class="rail" d="M72 5H{width - 8.0}M72 {height - 5.0}H{width - 8.0}"/>
   <g class="robot" aria-hidden="true" transform="translate({@at.x} 0)">
-    <rect class="mast" x="-33" y="5" width="6" height={height - 10.0}/>
     <rect class="truck" x="-44" y="0.5" width="28" height="9" rx="3"/>
     <rect class="truck" x="-44" y={height - 9.5} width="28" height="9" rx="3"/>
     <g class="gripper" transform="translate(0 {@at.y})">
       if station.shift.plant.library.gripper is some(held) { <Shell cartridge={held}/> }
       <path class="fingers" d="M0 -22V-25H-20Q-25 -25 -25 -20V20Q-25 25 -20 25H0V22"/>
-      <rect class="truck" x="-38" y="-15" width="15" height="30" rx="4"/>
+      <rect class="truck" x="-38" y="-7.5" width="15" height="15" rx="4"/>
       <circle class="eye" cx="-30.5" r="3"/>
     </g>
   </g>

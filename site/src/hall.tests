@@ -1,6 +1,6 @@
 import random
 import test_tabs { BrowserTab, css, wait }
-import ./pages { now_on, open_paused }
+import ./pages { now_on, open_paused, play_until }
 
 with test_tabs
 
@@ -102,4 +102,19 @@ test "a cartridge keeps the focus to a drive and back, and the page isn't scroll
 
   tab.press("enter")
   expect tab.has_text(css(".whereabouts"), "in its slot")
+}
+
+// With batches of four, the robot rests at AR7's slot from 08:07:55, while AR6 gathers requests.
+test "the resting robot doesn't hide the badge beside it" {
+  set_time_limit(120s)
+  tab = open_paused()
+  tab.type("Smallest batch", "4")
+  play_until(tab, 475)
+  expect tab.is_visible("Standing by")
+  badge = tab.bounding_box(css("[data-cartridge='AR6'] .count-disc"))
+  expect not badge.overlaps(tab.bounding_box(css(".gripper .truck")))
+
+  // The mast is in line with the badge, but every cartridge is drawn after it.
+  expect badge.overlaps(tab.bounding_box(css(".mast")))
+  expect tab.count(css(".mast ~ .handle")) == 48
 }
