@@ -68,6 +68,24 @@ view Explanation() {
     "“Time moving data” is a share of the time that the drives were busy. "
     "The figures marked “First come” are from a second library, which gets the same work and reads it strictly in turn."
   </p>
+  <h3>"Jobs"</h3>
+  <p>
+    "A job is the requests of one visit, or one request of yours. The Jobs tab lists those that are open, and “Show done jobs” adds the rest. "
+    "“Job wait” runs from a job’s first request until all are answered, and its average includes open jobs. "
+    "Beside each priority is the average wait for that experiment’s files."
+  </p>
+  <p>
+    "“Expected” is when a job would be done if nobody asked for anything more, no order changed and the beam ran as scheduled. "
+    "It reads “Still asking” until the job’s last request is made, and “After 11:00” if the shift would end first."
+  </p>
+  <p>
+    "Rush a job, and each cartridge that it’s waiting for counts as rushed, until it’s done or you press Rush again. "
+    "Of the readers with nothing past the limit, those give way to writing last. A cartridge’s own Rush is separate, and First come ignores both."
+  </p>
+  <p>
+    "“By job” is like “By cartridge”, but of cartridges with the same status it first loads the one that would finish the most jobs, and then the one that the most are waiting for. "
+    "Those that are rushed or past the limit still go oldest first."
+  </p>
   <h3>"Whatever you do"</h3>
   <ul>
     <li>"A cartridge is in exactly one slot, drive or gripper."</li>
@@ -82,6 +100,7 @@ view Explanation() {
     <li>
       "Disable a drive while it’s writing. The run stays in the buffer, and is written again."
     </li>
+    <li>"Read “By job”, and compare the job wait with the average wait."</li>
     <li>"Choose “Record beam”, and find how late you dare to start writing."</li>
   </ul>
 }

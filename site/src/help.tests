@@ -26,3 +26,11 @@ test "the help opens by its button or its key" {
   tab.press("?")
   expect tab.has_text(css("dialog"), "Disable or enable Drive 4")
 }
+
+test "the help explains jobs" {
+  tab = open_paused()
+  tab.press("?")
+  for term in ["“Job wait”", "“Expected”", "Rush a job", "“By job”", "Beside each priority"] {
+    expect tab.has_text(css("dialog"), term)
+  }
+}
