@@ -1,4 +1,7 @@
-import ./policy { Order }
+import ./catalog { DriveId }
+import ./forecast { Expected }
+import ./helpers
+import ./policy { BatchSize, LimitMinutes, Order, Priority, WriteMark }
 import ./queue { Request }
 
 fn played(scenario: Scenario, policy: Policy = Policy {}) -> Shift {
@@ -205,4 +208,86 @@ test "jobs change nothing unless they're rushed or read by job" {
     == [(137, 634_353, 0), (147, 1_679_836, 0), (106, 586_862, 0)]
   expect Scenario.all.map(scenario => troubled(scenario, picky))
     == [(120, 266_583, 102), (106, 696_871, 52), (94, 283_991, 1347)]
+}
+
+type Move =
+  | pass(u8)
+  | ask_for(u8, u8)
+  | toggle(DriveId)
+  | rush(u8)
+  | rush_job(u8, Bool)
+  | choose(Order, LimitMinutes, BatchSize, WriteMark, Priority)
+
+fn play(edit shift: Shift, move: Move) {
+  match move {
+    :pass(time) => shift.advance(Int(time) * 8)
+    :ask_for(cartridge, number) => {
+      (now, file) = (shift.plant.now, Int(number % 20) + 1)
+      shift.apply(:ask(helpers.request(Int(cartridge % 32), file, at: now)))
+    }
+    :toggle(id) => shift.apply(:set_enabled(id, not shift.plant.drives[id].is_enabled))
+    :rush(cartridge) => shift.apply(:set_rushed(Int(cartridge % 32), true))
+    :rush_job(back, is_rushed) =>
+      shift.apply(:set_job_rushed(shift.plant.queue.jobs.size - Int(back % 9), is_rushed))
+    :choose(order, limit_minutes, smallest_batch, write_mark, priority) => {
+      priorities: List<Priority> = [priority, :normal, :normal, priority]
+      shift.apply(:set_policy(Policy {
+        order,
+        limit_minutes,
+        smallest_batch,
+        write_mark,
+        priorities,
+      }))
+    }
+  }
+}
+
+test "whatever came before, if nobody asks for more then each job is done when it was expected" (
+  scenario: Scenario,
+  moves: List<Move>,
+) {
+  set_time_limit(120s)
+  var shift = Shift(scenario, Policy {})
+  for move in moves { play(edit shift, move) }
+  promised = forecast.of(shift.plant, shift.upcoming)
+  shift.upcoming.retain(arrival => arrival.input is not :ask(_))
+  while not shift.is_over() {
+    shift.advance(1)
+    for at, job in shift.plant.queue.jobs {
+      expect job.is_done() == (promised[at] is :at(second) and second <= shift.plant.now)
+    }
+
+    if shift.plant.queue.requests.is_empty() { break }
+  }
+
+  for at, job in shift.plant.queue.jobs {
+    expect job.is_still_asking() == (promised[at] == Expected.still_asking)
+  }
+}
+
+// This finds the jobs from the scenario's requests, and calls one done when the last of them has
+// been made and none is in the queue.
+test "in a whole shift, a job is done from the second that its last request is answered" {
+  set_time_limit(120s)
+  (scenario, order) = (each(Scenario.all), each(Order.all))
+  var visits = Map<Int, List<Request>>(), done_at = Map<Int, Int>()
+  for arrival in scenario.arrivals() {
+    if arrival.input is :ask(request) { visits.get_or_insert(request.visit.id, []).push(request) }
+  }
+
+  var shift = Shift(scenario, Policy { order })
+  while not shift.is_over() {
+    shift.advance(1)
+    now = shift.plant.now
+    for id, requests in visits {
+      if done_at.has(id) or requests.count(it => it.asked_at <= now) < requests[0].visit.size {
+        continue
+      }
+
+      if not shift.plant.queue.requests.any(request => request.visit.id == id) { done_at[id] = now }
+    }
+  }
+
+  expect shift.plant.queue.jobs.map(job => (job.physicist, job.began_at, job.done_at))
+    == visits.map((id, requests) => (requests[0].physicist, requests[0].asked_at, done_at.get(id)))
 }
