@@ -22,6 +22,35 @@ pub type Job {
   // A job is done just when all of its requests have been answered.
   claim (@done_at is not none) == (@answered == @visit.size)
 
+// The job has one more request waiting, for this file.
+pub spec fn gained(was: Job, now: Job, file: TapeFile) -> Bool {
+  now.wanted == was.wanted + [file]
+    and now.answered == was.answered
+    and now.is_rushed == was.is_rushed
+    and is_same_job(was, now)
+}
+
+// Each of the job's requests for the file has been answered, at this time, and no other has.
+pub spec fn received(was: Job, now: Job, file: TapeFile, time: Int) -> Bool {
+  now.wanted == was.wanted.filter(other => other != file)
+    and now.answered == was.answered + was.wanted.count(other => other == file)
+    and now.done_at
+      == (if was.done_at is none and now.answered == now.visit.size {
+        some(time)
+      } else {
+        was.done_at
+      })
+    and is_same_job(was, now)
+}
+
+pub spec fn differs_only_in_rush(was: Job, now: Job) -> Bool {
+  now == Job { ..was, is_rushed: now.is_rushed }
+}
+
+spec fn is_same_job(was: Job, now: Job) -> Bool {
+  now.visit == was.visit and now.physicist == was.physicist and now.began_at == was.began_at
+}
+
 pub fn Job.new(visit: Visit, physicist: Str, began_at: Int) -> Job {
   Job { visit, physicist, began_at }
 }
@@ -44,11 +73,14 @@ pub fn Job.cartridges(self) -> List<Cartridge> {
 
 pub fn Job.ask(edit self, file: TapeFile) {
   proved require @is_still_asking()
+  claim gained(old self, self, file)
 
   @wanted.push(file)
 }
 
 pub fn Job.receive(edit self, file: TapeFile, now: Int) {
+  claim received(old self, self, file, now)
+
   count = @wanted.count(other => other == file)
   if count == 0 { return }
   @wanted.retain(other => other != file)
@@ -56,4 +88,8 @@ pub fn Job.receive(edit self, file: TapeFile, now: Int) {
   if @answered == @visit.size { (@done_at, @is_rushed) = (now, false) }
 }
 
-pub fn Job.set_rushed(edit self, is_rushed: Bool) { @is_rushed = is_rushed and not @is_done() }
+pub fn Job.set_rushed(edit self, is_rushed: Bool) {
+  claim differs_only_in_rush(old self, self)
+
+  @is_rushed = is_rushed and not @is_done()
+}

@@ -1,7 +1,7 @@
 // The requests that are waiting, the jobs that they belong to, and the rule that protects the ones
 // that have waited too long. Times are seconds since the shift began.
 import ./catalog { Cartridge, TapeFile }
-import ./job { Job, Visit, lone_visit }
+import ./job { Job, Visit, differs_only_in_rush, gained, lone_visit, received }
 
 // Requests that the operator makes go under this name.
 pub const operator_name = "you"
@@ -24,6 +24,38 @@ pub type Queue {
   claim every later in 0..@requests.size {
     every earlier in 0..later { @requests[earlier].asked_at <= @requests[later].asked_at }
   }
+  // Each request belongs to exactly one job, and a job waits for nothing that isn't in the queue.
+  claim every file: TapeFile {
+    @requests.count(request => request.file == file) == times_wanted(@jobs, file)
+  }
+
+spec fn times_wanted(jobs: [Job], file: TapeFile) -> Int {
+  jobs.sum(job => job.wanted.count(other => other == file))
+}
+
+// The request has gone to its visit's job, if that was still asking, or else has begun the next
+// one. No other job has changed.
+spec fn joined(was: [Job], now: [Job], request: Request) -> Bool {
+  if any job in was { awaits(job, request) } {
+    now.size == was.size and any at in 0..was.size {
+      awaits(was[at], request)
+        and gained(was[at], now[at], request.file)
+        and every other in 0..was.size { other == at or now[other] == was[other] }
+    }
+  } else {
+    now.size == was.size + 1
+      and now[..was.size] == was
+      and gained(
+        Job(request.visit, request.physicist, request.asked_at),
+        now[was.size],
+        request.file,
+      )
+  }
+}
+
+spec fn awaits(job: Job, request: Request) -> Bool {
+  job.visit == request.visit and job.answered + job.wanted.size < request.visit.size
+}
 
 // What the rule needs to know besides the queue. `mounted` has the cartridges that are in a drive
 // and are staying there to be read.
@@ -92,6 +124,7 @@ pub fn Queue.rushed_for_jobs(self) -> List<Cartridge> {
 
 pub fn Queue.add(edit self, request: Request) {
   claim is_permutation(@requests, old @requests + [request])
+  claim joined(old @jobs, @jobs, request)
 
   at = @requests.find_where(other => other.asked_at > request.asked_at) else @requests.size
   @requests.insert(at, request)
@@ -118,6 +151,9 @@ pub fn Queue.deliver(edit self, file: TapeFile, now: Int) -> List<Request> {
       == if request.file == file { 0 } else { copies(old @requests, request) }
   }
 
+  claim @jobs.size == old @jobs.size
+    and every at, job in old @jobs { received(job, @jobs[at], file, now) }
+
   answered = @requests.filter(request => request.file == file)
   @requests.retain(request => request.file != file)
   for edit job in @jobs { job.receive(file, now) }
@@ -125,7 +161,7 @@ pub fn Queue.deliver(edit self, file: TapeFile, now: Int) -> List<Request> {
 }
 
 pub fn Queue.set_rushed(edit self, cartridge: Cartridge, is_rushed: Bool) {
-  claim differ_only_in_rush(old @requests, @requests)
+  claim differ_only_in_rush(old @requests, @requests) and @jobs == old @jobs
 
   for edit request in @requests {
     if request.file.cartridge == cartridge { request.is_rushed = is_rushed }
@@ -133,5 +169,10 @@ pub fn Queue.set_rushed(edit self, cartridge: Cartridge, is_rushed: Bool) {
 }
 
 pub fn Queue.set_job_rushed(edit self, number: Int, is_rushed: Bool) {
+  claim @requests == old @requests and @jobs.size == old @jobs.size
+  claim every at, job in old @jobs {
+    if at == number - 1 { differs_only_in_rush(job, @jobs[at]) } else { @jobs[at] == job }
+  }
+
   @jobs[number - 1].set_rushed(is_rushed)
 }
