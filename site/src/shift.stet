@@ -1,5 +1,6 @@
 // One shift at the console. A rival plant gets the same work and the same orders, but always reads
 // first come, first served, to show what the schedule is worth.
+import ./forecast { applied, left_alone, ticked, with_runs }
 import ./plant { Input, Plant }
 import ./policy { Policy }
 import ./rules { carries_on, has_same_orders, is_history_of, is_lawful_order }
@@ -63,6 +64,7 @@ pub fn Shift.is_worth_keeping(self) -> Bool {
 
 pub fn Shift.apply(edit self, input: Input) {
   claim is_lawful_order(old @plant, input, @plant)
+  claim identical(@plant, applied(old @plant, input))
 
   @plant.apply(input)
   @rival.apply(
@@ -86,8 +88,21 @@ pub fn Shift.advance(edit self, seconds: Int) {
     @plant.queue.requests.has(request) or rules.was_read(@history, old @history.size, request.file)
   }
 
+  // If nobody asked for anything, the plant has done just what a forecast has it do.
+  claim if has_no_asks(old @upcoming, @plant.now) {
+    identical(@plant, left_alone(old @plant, old @upcoming, @plant.now - old @plant.now).0)
+  }
+
   for _ in 0..min(seconds, shift_seconds - @plant.now) {
     invariant carries_on(old @history, @history)
+    invariant (old @upcoming).starts_with(@upcoming)
+    invariant if has_no_asks(old @upcoming, @plant.now) {
+      identical(
+        (@plant, @upcoming[..]),
+        left_alone(old @plant, old @upcoming, @plant.now - old @plant.now),
+      )
+    }
+
     invariant every request in old @plant.queue.requests {
       @plant.queue.requests.has(request)
         or rules.was_read(@history, old @history.size, request.file)
@@ -100,6 +115,7 @@ pub fn Shift.advance(edit self, seconds: Int) {
 
 fn Shift.tick(edit self) {
   claim rules.is_lawful_second(old @plant, @plant) and @history == old @history + [@plant]
+  claim identical(@plant, ticked(old @plant))
 
   @seconds_under.get_or_insert(@plant.policy.in_effect(), 0) += 1
   @plant.tick()
@@ -111,10 +127,25 @@ fn Shift.tick(edit self) {
 fn Shift.receive_arrivals(edit self) {
   claim @plant.now == old @plant.now and has_same_orders(old @plant, @plant)
   claim every request in old @plant.queue.requests { @plant.queue.requests.has(request) }
+  claim (old @upcoming).starts_with(@upcoming)
+  claim if has_no_asks(old @upcoming, @plant.now) {
+    identical((@plant, @upcoming[..]), with_runs(old @plant, old @upcoming))
+  }
 
   now = @plant.now
-  while @upcoming.last()?.at == now and @upcoming.pop() is some(arrival) { @apply(arrival.input) }
+  while @upcoming.last()?.at == now and @upcoming.pop() is some(arrival) {
+    invariant if has_no_asks(old @upcoming, now) {
+      identical(with_runs(@plant, @upcoming), with_runs(old @plant, old @upcoming))
+    }
+
+    @apply(arrival.input)
+  }
+
   if now % sample_seconds == 0 {
     @samples.push(Sample { at: now, fill: @plant.buffer.fill, waiting: @plant.queue.requests.size })
   }
+}
+
+spec fn has_no_asks(upcoming: [Arrival], until: Int) -> Bool {
+  every arrival in upcoming { arrival.at > until or arrival.input is :record(_) }
 }
