@@ -15,6 +15,7 @@ pub spec fn is_lawful_second(before: Plant, after: Plant) -> Bool {
     and unloads_properly(before, after)
     and writes_properly(before, after)
     and keeps_requests(before, after)
+    and dates_jobs(before, after)
     and every id: DriveId { reads_at_most(before.drives[id], after.drives[id], 1) }
     // Once a request passes the waiting limit, no newer one gets a cartridge loaded ahead of it.
     and loads_fairly(before, after)
@@ -43,6 +44,9 @@ pub spec fn is_lawful_order(before: Plant, input: Input, after: Plant) -> Bool {
       :set_rushed(_, _) => differ_only_in_rush(before.queue.requests, after.queue.requests)
       else => after.queue.requests == before.queue.requests
     }
+    // None finishes a job, or changes when it was done.
+    and before.queue.jobs.size <= after.queue.jobs.size
+    and every at, job in before.queue.jobs { after.queue.jobs[at].done_at == job.done_at }
     // The only one that sends a cartridge away is the one to disable its drive.
     and every id: DriveId {
       (was, now) = (before.drives[id], after.drives[id])
@@ -131,6 +135,14 @@ pub spec fn keeps_requests(before: Plant, after: Plant) -> Bool {
     left = copies(after.queue.requests, request)
     left == copies(before.queue.requests, request)
       or (left == 0 and any id: DriveId { finished(before, after, id, request.file) })
+  }
+}
+
+// A job that gets done bears the time when this second ends, and keeps it from then on.
+pub spec fn dates_jobs(before: Plant, after: Plant) -> Bool {
+  after.queue.jobs.size == before.queue.jobs.size and every at, job in before.queue.jobs {
+    done_at = after.queue.jobs[at].done_at
+    done_at == job.done_at or (job.done_at is none and done_at == before.now + 1)
   }
 }
 

@@ -51,6 +51,7 @@ spec fn drives_ran(before: Plant, after: Plant, first: Int, end: Int) -> Bool {
         and (was.phase is not :threading(_) or rules.is_keeping(now))
     }
     and rules.sends_away_fairly(before, after)
+    and rules.dates_jobs(before, after)
     and every request: Request {
       left = copies(queue.requests, request)
       left == copies(before.queue.requests, request)
