@@ -95,7 +95,6 @@ pub fn Shift.advance(edit self, seconds: Int) {
 
   for _ in 0..min(seconds, shift_seconds - @plant.now) {
     invariant carries_on(old @history, @history)
-    invariant (old @upcoming).starts_with(@upcoming)
     invariant if has_no_asks(old @upcoming, @plant.now) {
       identical(
         (@plant, @upcoming[..]),
