@@ -7,3 +7,4 @@ label { font-size: inherit; }
 .wanted { display: inline-flex; gap: 0.3rem; min-width: 5rem; }
 .expected { display: inline-block; min-width: 7.2em; }
 .expected.done { color: var(--muted-foreground); }
+.pages { padding: 0 0.85rem 0.4rem; }

@@ -67,8 +67,9 @@ pub view JobList() {
     }
   }
 
-  // One page has room for every job.
-  var query = data_table.Query { page_size: 0xffff_ffff }
+  // One page has room for all of a scenario's jobs. The operator can add hundreds more, and to draw
+  // them all would slow the clock's frames.
+  var query = data_table.Query { page_size: 150 }
   live columns = [
     data_table.column("number", "Job"),
     data_table.column("physicist", "Physicist"),
@@ -119,5 +120,8 @@ pub view JobList() {
         }
       }
     </data_table.Table>
+    if @table.page_count > 1 {
+      <div class="pages"><data_table.Footer table={@table}/></div>
+    }
   </div>
 }

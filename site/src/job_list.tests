@@ -216,3 +216,25 @@ test "the jobs fit a phone, a tablet and a laptop, with nothing left out" {
     expect job_on(tab, 1) == wide and tab.is_visible("Rush job 1")
   }
 }
+
+test "jobs that don't fit on one page go on to the next" {
+  set_time_limit(120s)
+  tab = open_paused()
+  tab.type("Scenario", "Conference rush")
+  tab.click("Cartridge CA1")
+  for number in 1..=16 { tab.click("Request CA1/{number.zero_pad(2)}") }
+  tab.click("Close")
+  tab.click("Skip to the end")
+  tab.click("Look around")
+  tab.click("Jobs")
+  tab.click("Show done jobs")
+  expect listed(tab).size == 150
+  tab.click("Next page")
+  expect listed(tab) == [151]
+  tab.resize(360, 800)
+  expect not tab.overflows_horizontally(css(".jobs"))
+
+  // The page that was shown no longer exists.
+  tab.click("Show done jobs")
+  expect listed(tab).size > 1 and listed(tab).last() == 151
+}
