@@ -7,6 +7,9 @@ pub data Visit { id: Int, size: Int } where size >= 1
 // A visit of one is over as soon as it begins, so no other request can join its job.
 pub const lone_visit = Visit { id: 0, size: 1 }
 
+// What the operator has said about a job.
+pub type Urgency = usual | rushed
+
 pub type Job {
   pub readonly visit: Visit,
   pub readonly physicist: Text,
@@ -16,7 +19,7 @@ pub type Job {
   pub readonly wanted: List<TapeFile> = [],
   pub readonly answered: Size = 0,
   pub readonly done_at: Int? = none,
-  pub readonly is_rushed: Bool = false,
+  pub readonly urgency: Urgency = :usual,
 }
   claim @answered + @wanted.size <= @visit.size
   // A job is done just when all of its requests have been answered.
@@ -26,7 +29,7 @@ pub type Job {
 pub spec fn gained(was: Job, now: Job, file: TapeFile) -> Bool {
   now.wanted == was.wanted + [file]
     and now.answered == was.answered
-    and now.is_rushed == was.is_rushed
+    and now.urgency == was.urgency
     and is_same_job(was, now)
 }
 
@@ -43,8 +46,8 @@ pub spec fn received(was: Job, now: Job, file: TapeFile, time: Int) -> Bool {
     and is_same_job(was, now)
 }
 
-pub spec fn differs_only_in_rush(was: Job, now: Job) -> Bool {
-  now == Job { ..was, is_rushed: now.is_rushed }
+pub spec fn differs_only_in_urgency(was: Job, now: Job) -> Bool {
+  now == Job { ..was, urgency: now.urgency }
 }
 
 spec fn is_same_job(was: Job, now: Job) -> Bool {
@@ -85,11 +88,11 @@ pub fn Job.receive(edit self, file: TapeFile, now: Int) {
   if count == 0 { return }
   @wanted.retain(other => other != file)
   @answered += count
-  if @answered == @visit.size { (@done_at, @is_rushed) = (now, false) }
+  if @answered == @visit.size { (@done_at, @urgency) = (now, :usual) }
 }
 
-pub fn Job.set_rushed(edit self, is_rushed: Bool) {
-  claim differs_only_in_rush(old self, self)
+pub fn Job.set_urgency(edit self, urgency: Urgency) {
+  claim differs_only_in_urgency(old self, self)
 
-  @is_rushed = is_rushed and not @is_done()
+  if not @is_done() { @urgency = urgency }
 }

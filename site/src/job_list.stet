@@ -2,6 +2,7 @@
 import fields
 import extra/data_table
 import ./forecast { Expected }
+import ./job { Urgency }
 import ./load_order { CartridgeButton, RushButton }
 import ./plant { Plant }
 import ./station
@@ -21,7 +22,7 @@ data Line {
   waited: Int,
   expected: Text,
   is_done: Bool,
-  is_rushed: Bool,
+  urgency: Urgency,
 }
 
 Line is fields.Fields
@@ -44,11 +45,15 @@ fn lines(plant: Plant, outlook: [Expected], with_done: Bool) -> List<Line> {
         wording.expected(outlook.get(at) else Expected.still_asking)
       },
       is_done: job.is_done(),
-      is_rushed: job.is_rushed,
+      urgency: job.urgency,
     })
   }
 
   found
+}
+
+fn toggle(line: Line, urgency: Urgency) {
+  station.give(:set_urgency(line.number, if line.urgency == urgency { :usual } else { urgency }))
 }
 
 fn look_ahead() -> List<Expected> { forecast.of(station.shift.plant, station.shift.upcoming) }
@@ -113,8 +118,8 @@ pub view JobList() {
           else => if not line.is_done {
             <RushButton
               name="job {line.number}"
-              is_rushed={line.is_rushed}
-              on.press={station.give(:set_job_rushed(line.number, not line.is_rushed))}
+              is_rushed={line.urgency == :rushed}
+              on.press={toggle(line, :rushed)}
             />
           }
         }

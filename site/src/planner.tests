@@ -34,7 +34,7 @@ test "a rushed job rushes each cartridge that it's waiting for, for just as long
   (visit, policy) = (Visit { id: 1, size: 2 }, Policy { smallest_batch: 2 })
   var queue = mixed_queue()
   queue.add(request_in(visit, 8, 5, at: 40))
-  queue.set_job_rushed(5, true)
+  queue.set_urgency(5, :rushed)
   expect line(queue, policy, 60) == [8, 16, 0]
   _ = queue.deliver(request(8, 5).file, 60)
   expect line(queue, policy, 60) == [16, 0, 8]
@@ -43,18 +43,18 @@ test "a rushed job rushes each cartridge that it's waiting for, for just as long
   expect line(queue, policy, 1201) == [0, 24, 16, 8]
   expect line(queue, Policy { order: :arrival }, 60) == [0, 8, 16, 24]
   _ = queue.deliver(request(24, 1).file, 70)
-  expect not queue.jobs[4].is_rushed
+  expect queue.jobs[4].urgency == :usual
 }
 
 test "a job's rush and its cartridge's are separate" {
   var queue = mixed_queue()
   queue.set_rushed(8, true)
-  expect not queue.jobs[1].is_rushed
-  queue.set_job_rushed(2, true)
+  expect queue.jobs[1].urgency == :usual
+  queue.set_urgency(2, :rushed)
   queue.set_rushed(8, false)
   expect line(queue, Policy {}, 60) == [8, 16, 0]
   queue.set_rushed(8, true)
-  queue.set_job_rushed(2, false)
+  queue.set_urgency(2, :usual)
   expect line(queue, Policy {}, 60) == [8, 16, 0]
 }
 

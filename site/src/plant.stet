@@ -6,6 +6,7 @@ import ./catalog {
 }
 import ./dispatch
 import ./drive { Drive, Transfer, threading_seconds }
+import ./job { Urgency }
 import ./library { Library }
 import ./logbook { Activity, Logbook, Refusal, Waits }
 import ./policy { Policy }
@@ -22,7 +23,7 @@ pub type Input =
   | set_policy(Policy)
   | set_enabled(DriveId, Bool)
   | set_rushed(Cartridge, Bool)
-  | set_job_rushed(number: Int, Bool)
+  | set_urgency(job_number: Int, Urgency)
 
 pub type Plant {
   pub readonly now: Int = 0,
@@ -80,7 +81,7 @@ pub fn Plant.apply(edit self, input: Input) {
     :record(size) => @record(size)
     :set_policy(policy) => @policy = policy
     :set_rushed(cartridge, is_rushed) => @queue.set_rushed(cartridge, is_rushed)
-    :set_job_rushed(number, is_rushed) => @queue.set_job_rushed(number, is_rushed)
+    :set_urgency(number, urgency) => @queue.set_urgency(number, urgency)
     :set_enabled(id, is_enabled) => {
       if @drives[id].is_enabled != is_enabled { @logbook.note(@now, :switched(id, is_enabled)) }
       @drives[id].set_enabled(is_enabled)

@@ -242,10 +242,10 @@ fn gives_way(orders: [Input], asked_at: Int = 0) -> List<Cartridge> {
 }
 
 test "a reader that a rushed job is waiting for gives way last, of those with nothing overdue" {
-  expect gives_way([:set_job_rushed(13, true)]) == [0]
-  expect gives_way([:set_job_rushed(13, true), :set_job_rushed(9, true)]) == [8]
-  expect gives_way([:set_job_rushed(13, true)], asked_at: -2000) == [8]
-  expect gives_way([:set_job_rushed(13, true), :set_policy(Policy { order: :arrival })]) == [8]
+  expect gives_way([:set_urgency(13, :rushed)]) == [0]
+  expect gives_way([:set_urgency(13, :rushed), :set_urgency(9, :rushed)]) == [8]
+  expect gives_way([:set_urgency(13, :rushed)], asked_at: -2000) == [8]
+  expect gives_way([:set_urgency(13, :rushed), :set_policy(Policy { order: :arrival })]) == [8]
   expect gives_way([:set_rushed(8, true)]) == [8]
 }
 
@@ -337,7 +337,7 @@ type Move =
   | fill_with(RunSize)
   | toggle(DriveId)
   | rush(u8)
-  | rush_job(u8, Bool)
+  | mark_job(u8, Urgency)
   | choose(Order, LimitMinutes, BatchSize, WriteMark)
   | pass(u8)
 
@@ -350,8 +350,8 @@ fn play(edit plant: Plant, move: Move) {
     :fill_with(size) => for _ in 0..10 { plant.apply(:record(size)) }
     :toggle(id) => plant.apply(:set_enabled(id, not plant.drives[id].is_enabled))
     :rush(cartridge) => plant.apply(:set_rushed(Int(cartridge % 32), true))
-    :rush_job(number, is_rushed) => if not plant.queue.jobs.is_empty() {
-      plant.apply(:set_job_rushed(Int(number) % plant.queue.jobs.size + 1, is_rushed))
+    :mark_job(number, urgency) => if not plant.queue.jobs.is_empty() {
+      plant.apply(:set_urgency(Int(number) % plant.queue.jobs.size + 1, urgency))
     }
     :choose(order, limit_minutes, smallest_batch, write_mark) => {
       plant.apply(:set_policy(Policy { order, limit_minutes, smallest_batch, write_mark }))

@@ -1,7 +1,7 @@
 // The requests that are waiting, the jobs that they belong to, and the rule that protects the ones
 // that have waited too long. Times are seconds since the shift began.
 import ./catalog { Cartridge, TapeFile }
-import ./job { Job, Visit, differs_only_in_rush, gained, lone_visit, received }
+import ./job { Job, Urgency, Visit, differs_only_in_urgency, gained, lone_visit, received }
 
 // Requests that the operator makes go under this name.
 pub const operator_name = "you"
@@ -116,7 +116,7 @@ pub fn Queue.waiting_on(self, cartridge: Cartridge) -> List<Request> {
 pub fn Queue.rushed_for_jobs(self) -> List<Cartridge> {
   var found = List<Cartridge>()
   for job in @jobs {
-    if job.is_rushed { found.append(job.cartridges()) }
+    if job.urgency == :rushed { found.append(job.cartridges()) }
   }
 
   found
@@ -168,11 +168,11 @@ pub fn Queue.set_rushed(edit self, cartridge: Cartridge, is_rushed: Bool) {
   }
 }
 
-pub fn Queue.set_job_rushed(edit self, number: Int, is_rushed: Bool) {
+pub fn Queue.set_urgency(edit self, number: Int, urgency: Urgency) {
   claim @requests == old @requests and @jobs.size == old @jobs.size
   claim every at, job in old @jobs {
-    if at == number - 1 { differs_only_in_rush(job, @jobs[at]) } else { @jobs[at] == job }
+    if at == number - 1 { differs_only_in_urgency(job, @jobs[at]) } else { @jobs[at] == job }
   }
 
-  @jobs[number - 1].set_rushed(is_rushed)
+  @jobs[number - 1].set_urgency(urgency)
 }

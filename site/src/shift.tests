@@ -1,6 +1,7 @@
 import ./catalog { DriveId }
 import ./forecast { Expected }
 import ./helpers
+import ./job { Urgency }
 import ./policy { BatchSize, LimitMinutes, Order, Priority, WriteMark }
 import ./queue { Request }
 
@@ -80,7 +81,7 @@ test "in a hard shift, nobody past the limit sees a newer request's cartridge lo
       (shift.plant.now, shift.plant.library.drives, shift.plant.queue.requests)
     if now % 700 == 0 { shift.apply(:set_enabled(2, now % 1400 == 0)) }
     if rushes_jobs and now % 200 == 0 {
-      shift.apply(:set_job_rushed(shift.plant.queue.jobs.size, true))
+      shift.apply(:set_urgency(shift.plant.queue.jobs.size, :rushed))
     }
 
     shift.advance(1)
@@ -169,7 +170,7 @@ test "first come, first served takes no notice of rushed jobs" {
   var shift = Shift(:record, Policy {})
   while not shift.is_over() {
     for number in 1..=shift.plant.queue.jobs.size by 2 {
-      shift.apply(:set_job_rushed(number, true))
+      shift.apply(:set_urgency(number, :rushed))
     }
 
     shift.advance(300)
@@ -210,12 +211,36 @@ test "jobs change nothing unless they're rushed or read by job" {
     == [(120, 266_583, 102), (106, 696_871, 52), (94, 283_991, 1347)]
 }
 
+// The loads, the total wait and the data lost, with some of the jobs rushed as they come.
+fn hurried(scenario: Scenario, order: Order) -> (Int, Int, Int) {
+  var shift = Shift(scenario, Policy { order, smallest_batch: 3, write_mark: 85 })
+  while not shift.is_over() {
+    newest = shift.plant.queue.jobs.size
+    if newest % 3 == 0 { shift.apply(:set_urgency(newest, :rushed)) }
+    if newest % 6 == 1 { shift.apply(:set_urgency(newest - 1, :usual)) }
+    shift.advance(30)
+  }
+
+  (shift.plant.logbook.loads, shift.plant.waits().total, shift.plant.buffer.lost)
+}
+
+// These figures are from the program as it was before it knew of holds.
+test "with no job on hold, rushed jobs and By job give the loads, waits and losses that they did" {
+  set_time_limit(120s)
+  expect Scenario.all.map(scenario => hurried(scenario, :grouped))
+    == [(116, 207_739, 0), (108, 592_930, 0), (99, 234_026, 1081)]
+  expect Scenario.all.map(scenario => hurried(scenario, :arrival))
+    == [(144, 491_223, 0), (156, 1_509_716, 0), (116, 425_926, 1228)]
+  expect Scenario.all.map(scenario => hurried(scenario, :by_job))
+    == [(116, 193_904, 0), (110, 620_404, 0), (99, 237_539, 959)]
+}
+
 type Move =
   | pass(u8)
   | ask_for(u8, u8)
   | toggle(DriveId)
   | rush(u8)
-  | rush_job(u8, Bool)
+  | mark_job(u8, Urgency)
   | choose(Order, LimitMinutes, BatchSize, WriteMark, Priority)
 
 fn play(edit shift: Shift, move: Move) {
@@ -227,8 +252,8 @@ fn play(edit shift: Shift, move: Move) {
     }
     :toggle(id) => shift.apply(:set_enabled(id, not shift.plant.drives[id].is_enabled))
     :rush(cartridge) => shift.apply(:set_rushed(Int(cartridge % 32), true))
-    :rush_job(back, is_rushed) =>
-      shift.apply(:set_job_rushed(shift.plant.queue.jobs.size - Int(back % 9), is_rushed))
+    :mark_job(back, urgency) =>
+      shift.apply(:set_urgency(shift.plant.queue.jobs.size - Int(back % 9), urgency))
     :choose(order, limit_minutes, smallest_batch, write_mark, priority) => {
       priorities: List<Priority> = [priority, :normal, :normal, priority]
       shift.apply(:set_policy(Policy {
