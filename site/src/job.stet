@@ -7,8 +7,8 @@ pub data Visit { id: Int, size: Int } where size >= 1
 // A visit of one is over as soon as it begins, so no other request can join its job.
 pub const lone_visit = Visit { id: 0, size: 1 }
 
-// What the operator has said about a job.
-pub type Urgency = usual | rushed
+// What the operator has said about a job. It can't be both rushed and held.
+pub type Urgency = usual | rushed | held
 
 pub type Job {
   pub readonly visit: Visit,

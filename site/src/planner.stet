@@ -12,6 +12,7 @@ pub table Standing | title: Str {
   ready            | "Ready"
   low              | "Low priority"
   gathering        | "Gathering more"
+  held             | "On hold"
 }
 
 // The requests that one load would answer. `is_rushed` is for the cartridge's own button.
@@ -21,6 +22,7 @@ pub data Batch {
   oldest: Request,
   is_rushed: Bool,
   has_rushed_job: Bool,
+  has_only_held_jobs: Bool,
 }
 
 // Every cartridge that someone is waiting for, in the order that they'd be loaded.
@@ -33,7 +35,7 @@ pub fn ranked_batches(queue: Queue, policy: Policy, situation: Situation) -> Lis
   // The sort is stable, so the batch with the oldest request wins a tie.
   batches.sort_by(batch => {
     standing = batch.standing(policy, situation)
-    if standing is :overdue | :rushed { return (Int(standing), 0, 0) }
+    if standing is :overdue | :rushed | :held { return (Int(standing), 0, 0) }
     if policy.order == :grouped { return (Int(standing), -batch.size, 0) }
     tally = tallies[batch.cartridge]
     (Int(standing), -tally.would_finish, -tally.waiting)
@@ -63,7 +65,7 @@ fn tally_jobs(queue: Queue, situation: Situation) -> List<JobTally> {
 }
 
 fn group_by_cartridge(queue: Queue) -> List<Batch> {
-  rushed_for_jobs = queue.rushed_for_jobs()
+  (rushed_for_jobs, called_for) = (queue.rushed_for_jobs(), queue.called_for())
   var batches = Map<Cartridge, Batch>()
   for request in queue.requests {
     cartridge = request.file.cartridge
@@ -73,6 +75,7 @@ fn group_by_cartridge(queue: Queue) -> List<Batch> {
       oldest: request,
       is_rushed: false,
       has_rushed_job: rushed_for_jobs.has(cartridge),
+      has_only_held_jobs: not called_for[cartridge],
     })
 
     batch.size += 1
@@ -83,9 +86,11 @@ fn group_by_cartridge(queue: Queue) -> List<Batch> {
 }
 
 pub fn Batch.standing(self, policy: Policy, situation: Situation) -> Standing {
+  // This outranks a hold too, since no newer request may be loaded ahead of an overdue one.
   if situation.is_overdue(@oldest) { return :overdue }
   if policy.order == :arrival { return :ready }
   if @is_rushed or @has_rushed_job { return :rushed }
+  if @has_only_held_jobs and situation.coming != @cartridge { return :held }
 
   // A small batch waits for company, but leaves half of the limit for getting a drive.
   has_time = (situation.now - @oldest.asked_at) * 2 < situation.waiting_limit
@@ -107,7 +112,7 @@ pub fn next_load(
 ) -> Batch? {
   ranked_batches(queue, policy, situation).first_where(batch => {
     shelved[batch.cartridge] is not none
-      and batch.standing(policy, situation) != :gathering
+      and batch.standing(policy, situation) is not :gathering | :held
       and queue.may_load(situation, batch.cartridge)
   })
 }

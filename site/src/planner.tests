@@ -1,6 +1,7 @@
 import ./helpers { queue_of, request, request_in }
 import ./job { Visit }
 import ./library { Library }
+import ./policy { Order }
 
 // The limit is 20 minutes, as it is in the default policy.
 fn at_time(now: Int, mounted: List<Cartridge> = []) -> Situation {
@@ -88,6 +89,53 @@ test "by job keeps to the statuses, and takes the overdue and the rushed by age"
   expect line(queue, policy, 5000) == [0, 1, 2, 8]
   for cartridge in [8, 1] { queue.set_rushed(cartridge, true) }
   expect line(queue, policy, 60) == [1, 8, 2, 0]
+}
+
+fn standings(queue: Queue, policy: Policy, situation: Situation) -> List<(Cartridge, Standing)> {
+  ranked_batches(queue, policy, situation)
+    .map(batch => (batch.cartridge, batch.standing(policy, situation)))
+}
+
+test "cartridges on hold come after those that are gathering, oldest first whatever else holds" {
+  var queue = queue_of_jobs([[0], [8, 8, 8], [8], [16]])
+  for number in 1..=3 { queue.set_urgency(number, :held) }
+  policy = Policy {
+    order: each(Order.grouped, Order.by_job),
+    smallest_batch: 2,
+    priorities: [:low, :high, :normal, :normal],
+  }
+
+  expect standings(queue, policy, at_time(60)) == [(16, :gathering), (0, :held), (8, :held)]
+  expect next_load(queue, policy, at_time(60), Library().slots) is none
+}
+
+test "a cartridge that anyone else wants is ranked with its held requests counted" {
+  var queue = queue_of_jobs([[8, 8], [0, 0], [0]])
+  queue.set_urgency(2, :held)
+  policy = Policy { order: each(Order.grouped, Order.by_job), smallest_batch: 3 }
+  expect standings(queue, policy, at_time(60)) == [(0, :ready), (8, :gathering)]
+  expect line(queue, Policy { ..policy, smallest_batch: 1 }, 60) == [0, 8]
+
+  // The last job is answered, and so is the held one's request for the same file.
+  _ = queue.deliver(request(0, 1).file, 60)
+  expect standings(queue, policy, at_time(60)) == [(8, :gathering), (0, :held)]
+}
+
+test "a hold gives way to the cartridge's own rush, to first come, and to the limit" {
+  var queue = queue_of_jobs([[0, 1], [8]])
+  queue.set_urgency(1, :held)
+  queue.set_rushed(1, true)
+  expect standings(queue, Policy {}, at_time(1200)) == [(1, :rushed), (8, :ready), (0, :held)]
+  expect standings(queue, Policy {}, at_time(1201)) == [(0, :overdue), (1, :overdue), (8, :ready)]
+  expect standings(queue, Policy { order: :arrival }, at_time(60))
+    == [(0, :ready), (1, :ready), (8, :ready)]
+}
+
+test "a cartridge that's already on its way keeps its turn" {
+  var queue = queue_of_jobs([[0, 1, 1], [8]])
+  queue.set_urgency(1, :held)
+  expect standings(queue, Policy {}, Situation { ..at_time(60), coming: 1 })
+    == [(1, :ready), (8, :ready), (0, :held)]
 }
 
 test "first come, first served takes no notice of size or priority" {

@@ -134,7 +134,8 @@ pub fn Plant.situation(self) -> Situation {
     }
   }
 
-  Situation { now: @now, waiting_limit: @policy.waiting_limit(), mounted }
+  coming = @robot.load()?.cartridge
+  Situation { now: @now, waiting_limit: @policy.waiting_limit(), mounted, coming }
 }
 
 pub fn Plant.is_overdue(self, cartridge: Cartridge) -> Bool {

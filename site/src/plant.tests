@@ -161,6 +161,53 @@ test "an older request does send an overdue one's cartridge away" {
   expect loads(plant) == [0, 8, 0]
 }
 
+test "a held request leaves the drives empty until it passes the limit, and is then fetched" {
+  var plant = Plant { policy: Policy { order: each(Order.grouped, Order.by_job) } }
+  plant.apply(:ask(request(7, 3)))
+  plant.apply(:set_urgency(1, :held))
+  run(edit plant, 1201)
+  expect plant.robot.errand == :resting and loads(plant).is_empty()
+  plant.tick()
+  expect plant.robot.load()?.purpose == :reading(1, :overdue)
+  expect plant.queue.jobs[0].urgency == :held
+  run_until(edit plant, it => it.queue.requests.is_empty())
+  expect plant.queue.jobs[0].urgency == :usual and plant.waits().total == plant.now
+}
+
+test "a held request that's past the limit is loaded before a newer one, and doesn't block it" {
+  var plant = with_one_drive()
+  plant.apply(:ask(request(0, 1, at: -1201)))
+  plant.apply(:ask(request(8, 1)))
+  plant.apply(:set_urgency(1, :held))
+  plant.apply(:set_urgency(2, :rushed))
+  run_until(edit plant, it => it.queue.requests.is_empty())
+  expect loads(plant) == [0, 8] and refusals(plant).is_empty()
+}
+
+test "a hold changes nothing for a cartridge that's on its way or in a drive" {
+  var plant = Plant()
+  for number in [4, 9] { plant.apply(:ask(request(0, number))) }
+  run(edit plant, each(1, 14, 25, 70))
+
+  // This file may be behind the head by now, and need another pass.
+  plant.apply(:ask(request(0, 1, at: plant.now)))
+  var held = copy plant
+  for number in 1..=3 { held.apply(:set_urgency(number, :held)) }
+  run(edit plant, 600)
+  run(edit held, 600)
+  expect held == plant and held.queue.requests.is_empty()
+}
+
+test "a held job's cartridge isn't fetched again after it has had to leave its drive" {
+  var plant = Plant()
+  plant.apply(:ask(request(0, 4)))
+  run_until(edit plant, it => it.activity(0) == :reading)
+  plant.apply(:set_urgency(1, :held))
+  plant.apply(:set_enabled(0, false))
+  run(edit plant, 600)
+  expect loads(plant) == [0] and plant.queue.requests == [request(0, 4)]
+}
+
 fn record(edit plant: Plant, runs: Int) {
   for _ in 0..runs { plant.apply(:record(50)) }
 }
@@ -247,6 +294,10 @@ test "a reader that a rushed job is waiting for gives way last, of those with no
   expect gives_way([:set_urgency(13, :rushed)], asked_at: -2000) == [8]
   expect gives_way([:set_urgency(13, :rushed), :set_policy(Policy { order: :arrival })]) == [8]
   expect gives_way([:set_rushed(8, true)]) == [8]
+}
+
+test "held requests count as any others do when a reader has to give way" {
+  expect gives_way(List.filled_by(9, at => Input.set_urgency(at + 1, :held))) == [8]
 }
 
 test "newer requests don't break a tie between overdue readers" {

@@ -1,6 +1,6 @@
 // The requests that are waiting, the jobs that they belong to, and the rule that protects the ones
 // that have waited too long. Times are seconds since the shift began.
-import ./catalog { Cartridge, TapeFile }
+import ./catalog { Cartridge, TapeFile, cartridge_count }
 import ./job { Job, Urgency, Visit, differs_only_in_urgency, gained, lone_visit, received }
 
 // Requests that the operator makes go under this name.
@@ -57,9 +57,14 @@ spec fn awaits(job: Job, request: Request) -> Bool {
   job.visit == request.visit and job.answered + job.wanted.size < request.visit.size
 }
 
-// What the rule needs to know besides the queue. `mounted` has the cartridges that are in a drive
-// and are staying there to be read.
-pub data Situation { now: Int, waiting_limit: Int, mounted: List<Cartridge> }
+// What the rules need to know besides the queue. `mounted` has the cartridges that are in a drive
+// and are staying there to be read, and `coming` is the one that's on its way to a drive.
+pub data Situation {
+  now: Int,
+  waiting_limit: Int,
+  mounted: List<Cartridge>,
+  coming: Cartridge? = none,
+}
 
 pub fn Situation.is_overdue(self, request: Request) -> Bool {
   claim result == (@now > request.asked_at + @waiting_limit)
@@ -117,6 +122,17 @@ pub fn Queue.rushed_for_jobs(self) -> List<Cartridge> {
   var found = List<Cartridge>()
   for job in @jobs {
     if job.urgency == :rushed { found.append(job.cartridges()) }
+  }
+
+  found
+}
+
+// For each cartridge, whether some job that isn't on hold is waiting for it.
+pub fn Queue.called_for(self) -> List<Bool> {
+  var found = List.filled(cartridge_count, false)
+  for job in @jobs {
+    if job.urgency == :held { continue }
+    for file in job.wanted { found[file.cartridge] = true }
   }
 
   found

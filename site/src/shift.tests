@@ -68,7 +68,7 @@ test "the rival gets the same work and orders, so it ties with first come, first
 // own idea of which cartridges count as loaded.
 test "in a hard shift, nobody past the limit sees a newer request's cartridge loaded first" {
   set_time_limit(120s)
-  (order, rushes_jobs) = (each(Order.grouped, Order.by_job), each(false, true))
+  (order, urgency) = (each(Order.grouped, Order.by_job), each(Urgency.all))
   var shift = Shift(:conference, Policy {
     order,
     limit_minutes: 10,
@@ -80,8 +80,8 @@ test "in a hard shift, nobody past the limit sees a newer request's cartridge lo
     (now, drives, requests) =
       (shift.plant.now, shift.plant.library.drives, shift.plant.queue.requests)
     if now % 700 == 0 { shift.apply(:set_enabled(2, now % 1400 == 0)) }
-    if rushes_jobs and now % 200 == 0 {
-      shift.apply(:set_urgency(shift.plant.queue.jobs.size, :rushed))
+    if now % 200 == 0 {
+      shift.apply(:set_urgency(shift.plant.queue.jobs.size, urgency))
     }
 
     shift.advance(1)
@@ -166,11 +166,12 @@ test "a visit that the end of the shift cuts short is still asking" {
   expect last.began_at == 10_785 and last.wanted.size == 1 and last.is_still_asking()
 }
 
-test "first come, first served takes no notice of rushed jobs" {
+test "first come, first served takes no notice of rushed or held jobs" {
+  urgency = each(Urgency.rushed, Urgency.held)
   var shift = Shift(:record, Policy {})
   while not shift.is_over() {
     for number in 1..=shift.plant.queue.jobs.size by 2 {
-      shift.apply(:set_urgency(number, :rushed))
+      shift.apply(:set_urgency(number, urgency))
     }
 
     shift.advance(300)
@@ -233,6 +234,19 @@ test "with no job on hold, rushed jobs and By job give the loads, waits and loss
     == [(144, 491_223, 0), (156, 1_509_716, 0), (116, 425_926, 1228)]
   expect Scenario.all.map(scenario => hurried(scenario, :by_job))
     == [(116, 193_904, 0), (110, 620_404, 0), (99, 237_539, 959)]
+}
+
+test "a hold that's released within the second leaves no trace" {
+  var shift = Shift(:conference, Policy {})
+  while not shift.is_over() {
+    for urgency in [Urgency.held, Urgency.usual] {
+      for number in 1..=shift.plant.queue.jobs.size { shift.apply(:set_urgency(number, urgency)) }
+    }
+
+    shift.advance(300)
+  }
+
+  expect shift.plant == played(:conference).plant
 }
 
 type Move =
