@@ -13,6 +13,7 @@
   --writing: #3ed3dc;
   --winding: #7c87a8;
   --changing: #ff9a45;
+  --held: #b4bedb;
 }
 
 /* Stet's own parts take on the console's blue grays. */
@@ -89,7 +90,8 @@ html, body { background: #0d1018; }
 
 /* The list of jobs closes up where its panel is narrow, and on a phone gives each job two lines. */
 @media (max-width: 76rem) {
-  .job-list tr > * { padding-inline: 0.5rem; font-size: 0.8rem; }
+  .job-list tr > * { padding-inline: 0.25rem; font-size: 0.8rem; }
+  .job-list td:last-child button { padding-inline: 0.5rem; }
 }
 
 @media (max-width: 40rem) {

@@ -8,3 +8,9 @@ label { font-size: inherit; }
 .expected { display: inline-block; min-width: 7.2em; }
 .expected.done { color: var(--muted-foreground); }
 .pages { padding: 0 0.85rem 0.4rem; }
+
+.orders { display: inline-flex; gap: 0.3rem; }
+.hold { --pressed: var(--held); }
+@media (max-width: 40rem) {
+  .orders { flex-direction: column; }
+}

@@ -3,7 +3,7 @@ import fields
 import extra/data_table
 import ./forecast { Expected }
 import ./job { Urgency }
-import ./load_order { CartridgeButton, RushButton }
+import ./load_order { CartridgeButton, OrderButton }
 import ./plant { Plant }
 import ./station
 import ./wording
@@ -82,7 +82,7 @@ pub view JobList() {
     data_table.column("cartridges", "Still wants", has_data: false),
     data_table.column("waited", "Wait"),
     data_table.column("expected", "Expected", numeric: true),
-    data_table.actions_column("Rush", width: 80),
+    data_table.actions_column("Rush or hold", width: 120),
   ]
   live table = data_table.table(
     lines(station.shift.plant, @outlook, @shows_done),
@@ -116,11 +116,21 @@ pub view JobList() {
           "waited" => "{wording.wait(line.waited)}"
           "expected" => <span class="expected" class.done={line.is_done}>{line.expected}</span>
           else => if not line.is_done {
-            <RushButton
-              name="job {line.number}"
-              is_rushed={line.urgency == :rushed}
-              on.press={toggle(line, :rushed)}
-            />
+            <span class="orders">
+              <OrderButton
+                verb="Rush"
+                name="job {line.number}"
+                is_pressed={line.urgency == :rushed}
+                on.press={toggle(line, :rushed)}
+              />
+              <OrderButton
+                class="hold"
+                verb="Hold"
+                name="job {line.number}"
+                is_pressed={line.urgency == :held}
+                on.press={toggle(line, :held)}
+              />
+            </span>
           }
         }
       }

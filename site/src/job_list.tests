@@ -1,5 +1,5 @@
-import test_tabs { BrowserTab, css, wait }
-import ./pages { now_on, open_paused, play_until }
+import test_tabs { BrowserTab, css, open_blank_tab, wait }
+import ./pages { drawn_in_drive, now_on, open_paused, play_until }
 import ./policy { Policy }
 import ./shift { Shift }
 
@@ -33,6 +33,19 @@ fn load_order_on(tab: BrowserTab) -> List<(Text, Text)> {
   (names, standings) = (tab.texts(css(".load-order .tag")), tab.texts(css(".standing")))
   tab.click("Jobs")
   List.filled_by(names.size, at => (names[at], standings[at]))
+}
+
+// The cartridges that Decisions says have been loaded, from the first on.
+fn loaded_on(tab: BrowserTab) -> List<Text> {
+  tab.click("Decisions")
+  sentences = tab.texts(css(".decisions span")).reversed()
+  tab.click("Jobs")
+  sentences.filter_map(sentence => sentence.strip_prefix("Loaded ")?.first_bytes(3))
+}
+
+fn figure_on(tab: BrowserTab, name: Str) -> Text {
+  at = tab.texts(css(".figures dt")).find(name) else panic("the figure is shown")
+  tab.texts(css(".figures .ours"))[at]
 }
 
 fn is_pressed(tab: BrowserTab, button: Str) -> Bool {
@@ -75,6 +88,7 @@ test "while nobody asks for more, jobs are done when expected, and then shown on
   tab.click("Show done jobs")
   expect job_on(tab, 3)[1..] == ["4 of 4", "", "21m 43s", "Done 08:21:43"]
   expect expected_of(tab, 1) == "Done 08:26:05" and not tab.is_visible("Rush job 1")
+  expect not tab.is_visible("Hold job 1")
 }
 
 test "the list says so when every job is done" {
@@ -94,6 +108,7 @@ test "at the end every job is listed, and those that are open can't be rushed" {
   expect column_on(tab, 6).count(shown => shown.starts_with("Done")) == 83
   tab.click("Show done jobs")
   expect column_on(tab, 6) == List.filled(4, "After 11:00") and tab.is_disabled("Rush job 87")
+  expect tab.is_disabled("Hold job 87")
 }
 
 test "a rushed job's cartridges go first, without their own buttons being pressed" {
@@ -152,6 +167,170 @@ test "first come disables a job's Rush and ignores it, until it's left" {
   expect tab.is_disabled("Rush job 9") and column_on(tab, 6) == unrushed
   tab.click("Reset")
   expect is_pressed(tab, "Rush job 9") and column_on(tab, 6) == rushed
+}
+
+test "a held job's cartridges go last, until it's released" {
+  tab = open_jobs()
+  tab.click("Hold job 9")
+  expect job_on(tab, 9)[0] == "Farouk" and is_pressed(tab, "Hold job 9")
+  expect load_order_on(tab)[9..] == [("DE3", "Ready"), ("BO8", "On hold"), ("BO1", "On hold")]
+  expect expected_of(tab, 1) == "08:13:54"
+  tab.click("Hold job 9")
+  expect load_order_on(tab).has(("BO8", "Ready")) and load_order_on(tab).has(("BO1", "Ready"))
+  expect expected_of(tab, 1) == "08:17:59" and not is_pressed(tab, "Hold job 9")
+}
+
+test "with every job on hold the drives stand empty, and the waits go on counting" {
+  set_time_limit(120s)
+  tab = open_jobs()
+  for number in 1..=9 { tab.click("Hold job {number}") }
+  expect load_order_on(tab).map(line => line.1) == List.filled(12, "On hold")
+  expect load_order_on(tab)[..3].map(line => line.0) == ["BO6", "AR1", "AR7"]
+  play_until(tab, 60)
+  for number in 1..=4 { expect drawn_in_drive(tab, number).is_empty() }
+  expect figure_on(tab, "Cartridge loads") == "0" and job_on(tab, 1)[3] == "1m 00s"
+  expect figure_on(tab, "Average wait") == "1m 00s" and figure_on(tab, "Job wait") == "1m 00s"
+  play_until(tab, 100)
+  expect job_on(tab, 10)[0] == "Petrov" and loaded_on(tab)[0] == "DE1"
+}
+
+test "a cartridge that anyone else wants isn't held, so a held job can get done" {
+  set_time_limit(120s)
+  tab = open_jobs()
+  tab.click("Hold job 2")
+  expect load_order_on(tab)[0] == ("AR7", "Ready") and load_order_on(tab)[11] == ("AR8", "On hold")
+  play_until(tab, 119)
+  expect load_order_on(tab).last() == ("AR8", "On hold")
+  play_until(tab, 120)
+  expect job_on(tab, 11)[0] == "Okafor" and load_order_on(tab).has(("AR8", "Ready"))
+  play_until(tab, 722)
+  expect is_pressed(tab, "Hold job 2")
+  play_until(tab, 723)
+  tab.click("Show done jobs")
+  expect expected_of(tab, 2) == "Done 08:12:03"
+}
+
+test "a hold counts whatever the priority or the batch, but not under first come" {
+  set_time_limit(120s)
+  tab = open_jobs()
+  tab.click("Hold job 4")
+  for order in ["Calypso: High", "By job"] {
+    tab.click(order)
+    expect load_order_on(tab).last() == ("CA7", "On hold")
+  }
+
+  tab.type("Smallest batch", "8")
+  expect load_order_on(tab)[10].1 == "Gathering more"
+  expect load_order_on(tab)[11] == ("CA7", "On hold")
+  tab.click("First come")
+  expect tab.is_disabled("Hold job 4") and load_order_on(tab).has(("CA7", "Ready"))
+  expect expected_of(tab, 4) == "08:08:22"
+  tab.click("By cartridge")
+  expect is_pressed(tab, "Hold job 4") and load_order_on(tab).last() == ("CA7", "On hold")
+}
+
+test "a cartridge's own Rush leaves a job on hold, and a job's two buttons release each other" {
+  set_time_limit(120s)
+  tab = open_jobs()
+  tab.click("Hold job 4")
+  for label in ["Load order", "Rush CA7", "Jobs"] { tab.click(label) }
+  expect load_order_on(tab)[0] == ("CA7", "Rushed")
+  expect is_pressed(tab, "Hold job 4") and expected_of(tab, 4) == "08:02:59"
+  for label in ["Load order", "Rush CA7", "Jobs", "Rush job 4"] { tab.click(label) }
+  expect is_pressed(tab, "Rush job 4") and not is_pressed(tab, "Hold job 4")
+  expect load_order_on(tab)[0] == ("CA7", "Rushed")
+  tab.click("Hold job 4")
+  expect is_pressed(tab, "Hold job 4") and not is_pressed(tab, "Rush job 4")
+  expect load_order_on(tab).last() == ("CA7", "On hold")
+}
+
+test "a cartridge that's on its way is loaded and read for jobs that have since been held" {
+  set_time_limit(120s)
+  tab = open_jobs()
+  play_until(tab, 3)
+  for number in [2, 7] { tab.click("Hold job {number}") }
+  expect load_order_on(tab)[0] == ("AR7", "On its way")
+  play_until(tab, 362)
+  tab.click("Show done jobs")
+  expect expected_of(tab, 7) == "Done 08:06:02" and loaded_on(tab)[0] == "AR7"
+}
+
+test "a hold covers a job's later requests" {
+  set_time_limit(120s)
+  tab = open_jobs()
+  play_until(tab, 152)
+  tab.click("Hold job 12")
+  expect job_on(tab, 12)[0] == "Okafor" and job_on(tab, 12)[2] == "AR8"
+  play_until(tab, 153)
+  expect job_on(tab, 12)[2] == "AR6 AR8" and load_order_on(tab).last() == ("AR6", "On hold")
+}
+
+test "a job that's released has kept its wait, and takes its turn again" {
+  set_time_limit(120s)
+  tab = open_jobs()
+  tab.click("Hold job 9")
+  play_until(tab, 13 * 60)
+  expect job_on(tab, 9)[1..4] == ["0 of 6", "BO1 BO8", "13m 00s"]
+  expect expected_of(tab, 3) == "08:19:54"
+  tab.click("Hold job 9")
+  expect load_order_on(tab)[..3].map(line => line.0) == ["CA7", "BO8", "BO1"]
+  expect expected_of(tab, 3) == "08:21:43" and expected_of(tab, 9) == "08:22:47"
+  tab.click("Skip to the end")
+  tab.click("Look around")
+  expect figure_on(tab, "Job wait") == "12m 40s" and figure_on(tab, "Cartridge loads") == "120"
+}
+
+test "a held job's cartridges are fetched once they're past the limit, and it stays on hold" {
+  set_time_limit(120s)
+  tab = open_jobs()
+  tab.type("Waiting limit", "5")
+  tab.click("Hold job 9")
+  play_until(tab, 300)
+  expect load_order_on(tab).has(("BO8", "On hold"))
+  play_until(tab, 301)
+  expect load_order_on(tab).has(("BO8", "Past the limit")) and is_pressed(tab, "Hold job 9")
+  play_until(tab, 1500)
+  expect not listed(tab).has(9)
+}
+
+test "while the clock runs, a hold shows in Expected at once, and a new shift has none" {
+  tab = open_jobs()
+  tab.click("Play")
+  tab.click("Hold job 9")
+  expect expected_of(tab, 1) == "08:13:54"
+  tab.click("Start over")
+  expect expected_of(tab, 1) == "08:17:59" and not is_pressed(tab, "Hold job 9")
+}
+
+test "Hold works by keyboard, and the focus stays in the panel when its job is done" {
+  set_time_limit(120s)
+  tab = open_jobs()
+  play_until(tab, 3)
+  tab.focus("Rush job 7")
+  tab.press("tab")
+  for (key, is_held) in [("space", true), ("enter", false), ("enter", true)] {
+    tab.press(key)
+    expect tab.is_focused("Hold job 7") and is_pressed(tab, "Hold job 7") == is_held
+  }
+
+  tab.press("p")
+  while listed(tab).has(7) {
+    expect tab.is_focused("Hold job 7") and now_on(tab) < 1200
+    wait(1s)
+  }
+
+  expect tab.count(css(".papers :focus")) == 1
+}
+
+test "Hold works by touch on a phone" {
+  set_time_limit(120s)
+  tab = open_blank_tab()
+  tab.add_touch_screen()
+  tab.resize(360, 800)
+  tab.visit("/")
+  for label in ["Pause", "Jobs", "Hold job 9"] { tab.tap(label) }
+  expect is_pressed(tab, "Hold job 9") and expected_of(tab, 1) == "08:13:54"
+  expect not tab.overflows_horizontally(css(".job-list"))
 }
 
 test "while the clock runs, Expected is at most a real second old" {
@@ -213,7 +392,7 @@ test "the jobs fit a phone, a tablet and a laptop, with nothing left out" {
     tab.resize(width, 800)
     expect not tab.overflows_horizontally(css("html"))
     expect not tab.overflows_horizontally(css(".job-list"))
-    expect job_on(tab, 1) == wide and tab.is_visible("Rush job 1")
+    expect job_on(tab, 1) == wide and tab.is_visible("Rush job 1") and tab.is_visible("Hold job 1")
   }
 }
 

@@ -76,9 +76,10 @@ pub view LoadOrder() {
         "requests" => <span class="requests">"{line.requests}"</span>
         "waited" => <span class="waited">{wording.wait(line.waited)}</span>
         "standing" => <Status line={line}/>
-        else => <RushButton
+        else => <OrderButton
+          verb="Rush"
           name={label(line.cartridge)}
-          is_rushed={line.is_rushed}
+          is_pressed={line.is_rushed}
           on.press={station.give(:set_rushed(line.cartridge, not line.is_rushed))}
         />
       }
@@ -104,14 +105,16 @@ view Status(line: Line) {
   </span>
 }
 
-pub view RushButton(name: Str, is_rushed: Bool, on.press) {
+// Rush or Hold. First come takes no notice of either.
+pub view OrderButton(verb: Str, name: Str, is_pressed: Bool, on.press, ...button) {
   <button
-    class="small rush"
-    aria-label="Rush {name}"
-    aria-pressed={is_rushed}
+    class="small order"
+    aria-label="{verb} {name}"
+    aria-pressed={is_pressed}
     disabled={station.shift.plant.policy.order == :arrival or station.shift.is_over()}
     on.click={on.press()}
+    ...
   >
-    "Rush"
+    {verb}
   </button>
 }
