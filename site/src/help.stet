@@ -83,8 +83,17 @@ view Explanation() {
     "Of the readers with nothing past the limit, those give way to writing last. A cartridge’s own Rush is separate, and First come ignores both."
   </p>
   <p>
+    "Hold a job while its physicist is away. A cartridge that only held jobs are waiting for reads “On hold”, goes last, and stays in the rack even if a drive is empty. "
+    "It’s still fetched if anyone else wants it, if you press its own Rush, or once a request for it is past the waiting limit. "
+    "One that’s on its way or in a drive is read as usual, so a held job can get done."
+  </p>
+  <p>
+    "A hold lasts until the job is done or you press Hold again, and the job’s waits go on counting. "
+    "A job’s Hold and its Rush release each other, and First come ignores holds."
+  </p>
+  <p>
     "“By job” is like “By cartridge”, but of cartridges with the same status it first loads the one that would finish the most jobs, and then the one that the most are waiting for. "
-    "Those that are rushed or past the limit still go oldest first."
+    "Those that are rushed, past the limit or on hold still go oldest first."
   </p>
   <h3>"Whatever you do"</h3>
   <ul>

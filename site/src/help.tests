@@ -34,3 +34,11 @@ test "the help explains jobs" {
     expect tab.has_text(css("dialog"), term)
   }
 }
+
+test "the help explains holds, and where they stop" {
+  tab = open_paused()
+  tab.press("?")
+  for term in ["Hold a job", "“On hold”", "for it is past the waiting limit", "ignores holds"] {
+    expect tab.has_text(css("dialog"), term)
+  }
+}
