@@ -24,6 +24,8 @@ pub type Job {
   claim @answered + @wanted.size <= @visit.size
   // A job is done just when all of its requests have been answered.
   claim (@done_at is not none) == (@answered == @visit.size)
+  // A rush or a hold ends with its job.
+  claim @done_at is none or @urgency == :usual
 
 // The job has one more request waiting, for this file.
 pub spec fn gained(was: Job, now: Job, file: TapeFile) -> Bool {
@@ -43,6 +45,7 @@ pub spec fn received(was: Job, now: Job, file: TapeFile, time: Int) -> Bool {
       } else {
         was.done_at
       })
+    and (now.done_at is not none or now.urgency == was.urgency)
     and is_same_job(was, now)
 }
 
@@ -92,7 +95,7 @@ pub fn Job.receive(edit self, file: TapeFile, now: Int) {
 }
 
 pub fn Job.set_urgency(edit self, urgency: Urgency) {
-  claim differs_only_in_urgency(old self, self)
+  claim differs_only_in_urgency(old self, self) and (@is_done() or @urgency == urgency)
 
   if not @is_done() { @urgency = urgency }
 }

@@ -16,6 +16,7 @@ pub spec fn is_lawful_second(before: Plant, after: Plant) -> Bool {
     and writes_properly(before, after)
     and keeps_requests(before, after)
     and dates_jobs(before, after)
+    and keeps_jobs(before, after)
     and every id: DriveId { reads_at_most(before.drives[id], after.drives[id], 1) }
     // Once a request passes the waiting limit, no newer one gets a cartridge loaded ahead of it.
     and loads_fairly(before, after)
@@ -44,9 +45,20 @@ pub spec fn is_lawful_order(before: Plant, input: Input, after: Plant) -> Bool {
       :set_rushed(_, _) => differ_only_in_rush(before.queue.requests, after.queue.requests)
       else => after.queue.requests == before.queue.requests
     }
-    // None finishes a job, or changes when it was done.
+    // None finishes a job, or changes when it began or was done. Only the order for an open job
+    // rushes, holds or releases it, and a new job is neither rushed nor held.
     and before.queue.jobs.size <= after.queue.jobs.size
-    and every at, job in before.queue.jobs { after.queue.jobs[at].done_at == job.done_at }
+    and every at, now in after.queue.jobs {
+      match before.queue.jobs.get(at) {
+        some(was) => now.done_at == was.done_at
+          and now.began_at == was.began_at
+          and now.urgency == match input {
+            :set_urgency(number, urgency) if number == at + 1 and was.done_at is none => urgency
+            else => was.urgency
+          }
+        none => now.urgency == :usual
+      }
+    }
     // The only one that sends a cartridge away is the one to disable its drive.
     and every id: DriveId {
       (was, now) = (before.drives[id], after.drives[id])
@@ -143,6 +155,14 @@ pub spec fn dates_jobs(before: Plant, after: Plant) -> Bool {
   after.queue.jobs.size == before.queue.jobs.size and every at, job in before.queue.jobs {
     done_at = after.queue.jobs[at].done_at
     done_at == job.done_at or (job.done_at is none and done_at == before.now + 1)
+  }
+}
+
+// A job keeps the time when it began, and keeps its rush or its hold until it's done.
+pub spec fn keeps_jobs(before: Plant, after: Plant) -> Bool {
+  after.queue.jobs.size == before.queue.jobs.size and every at, was in before.queue.jobs {
+    now = after.queue.jobs[at]
+    now.began_at == was.began_at and (now.done_at is not none or now.urgency == was.urgency)
   }
 }
 

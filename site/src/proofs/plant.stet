@@ -52,6 +52,7 @@ spec fn drives_ran(before: Plant, after: Plant, first: Int, end: Int) -> Bool {
     }
     and rules.sends_away_fairly(before, after)
     and rules.dates_jobs(before, after)
+    and rules.keeps_jobs(before, after)
     and every request: Request {
       left = copies(queue.requests, request)
       left == copies(before.queue.requests, request)
