@@ -6,7 +6,7 @@ import ./library { Place }
 import ./planner
 import ./plant { Plant }
 import ./policy { Policy }
-import ./queue { Queue, Situation }
+import ./queue { Queue, Situation, is_fair_load }
 import ./robot { Errand, Load }
 import ./rules
 
@@ -23,6 +23,17 @@ pub fn next_errand(plant: Plant) -> (Errand, Place)? {
     else => result is none
   }
 
+  // The robot never sets out for a cartridge that's on hold.
+  claim if result is some((:loading(load), _))
+      and is_archive(load.cartridge)
+      and plant.robot.errand == :resting {
+    rules.is_worth_fetching(plant, load.cartridge)
+  }
+
+  // Whatever is held, no drive is left empty while an overdue request could fairly have it. So a
+  // hold can't leave everyone else stuck behind the limit.
+  claim if rules.owes_load(plant) { result is some((:loading(_), _)) }
+
   if next_load(plant) is some(load) { return (:loading(load), :slot(load.cartridge)) }
   id = try plant.drives.find_where(drive => drive.phase == :ejected)
   (:shelving(plant.cartridge_in(id)), :drive(id))
@@ -30,12 +41,20 @@ pub fn next_errand(plant: Plant) -> (Errand, Place)? {
 
 // Writing comes before reading, since a reader can wait and the accelerator can't.
 fn next_load(plant: Plant) -> Load? {
+  claim if rules.owes_load(plant) { result is not none }
+
   id = try plant.drives.find_where(drive => drive.is_enabled and drive.phase == :empty)
   if plant.writers_wanted > writer_count(plant) and cartridge_to_write(plant) is some(cartridge) {
     return Load { cartridge, drive: id, purpose: :writing }
   }
 
   situation = plant.situation()
+  prove every cartridge: Cartridge {
+    if rules.has_waited_longest(plant, cartridge) {
+      is_fair_load(plant.queue.requests, situation, cartridge)
+    }
+  }
+
   batch = try planner.next_load(plant.queue, plant.policy, situation, plant.library.slots)
   standing = batch.standing(plant.policy, situation)
   Load { cartridge: batch.cartridge, drive: id, purpose: :reading(batch.size, standing) }

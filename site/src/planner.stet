@@ -1,8 +1,9 @@
 // Chooses which cartridge to load and which file to read. These are only proposals: a load still
 // has to get past `Queue.may_load` when the robot reaches the drive.
 import ./catalog { Cartridge, TapeFile, cartridge_count }
+import ./job { Job }
 import ./policy { Policy, Priority }
-import ./queue { Queue, Request, Situation }
+import ./queue { Queue, Request, Situation, is_called_for, is_fair_load }
 
 // Why a cartridge has its place in line, from the most pressing reason to the least.
 pub table Standing | title: Str {
@@ -25,8 +26,35 @@ pub data Batch {
   has_only_held_jobs: Bool,
 }
 
+// No job that isn't held wants the cartridge, and nothing about it outranks a hold.
+pub spec fn is_on_hold(
+  queue: Queue,
+  policy: Policy,
+  situation: Situation,
+  cartridge: Cartridge,
+) -> Bool {
+  policy.order != :arrival
+    and situation.coming != cartridge
+    and not is_called_for(queue.jobs, cartridge)
+    and every request in queue.requests {
+      request.file.cartridge != cartridge
+        or (not request.is_rushed and situation.now <= request.asked_at + situation.waiting_limit)
+    }
+}
+
 // Every cartridge that someone is waiting for, in the order that they'd be loaded.
 pub fn ranked_batches(queue: Queue, policy: Policy, situation: Situation) -> List<Batch> {
+  claim every request in queue.requests {
+    any batch in result { batch.cartridge == request.file.cartridge }
+  }
+
+  claim every batch in result { describes(batch, queue.requests, queue.jobs) }
+  claim every batch in result {
+    if batch.standing(policy, situation) returns standing {
+      (standing == :held) == is_on_hold(queue, policy, situation, batch.cartridge)
+    }
+  }
+
   var batches = group_by_cartridge(queue)
   if policy.order == :arrival { return batches }
 
@@ -64,10 +92,34 @@ fn tally_jobs(queue: Queue, situation: Situation) -> List<JobTally> {
   tallies
 }
 
+// The batch is true to these requests, and to the jobs.
+spec fn describes(batch: Batch, requests: [Request], jobs: [Job]) -> Bool {
+  requests.has(batch.oldest)
+    and batch.oldest.file.cartridge == batch.cartridge
+    and every request in requests {
+      request.file.cartridge != batch.cartridge or batch.oldest.asked_at <= request.asked_at
+    }
+    and batch.is_rushed == (any request in requests {
+      request.file.cartridge == batch.cartridge and request.is_rushed
+    })
+    and batch.has_only_held_jobs == (not is_called_for(jobs, batch.cartridge))
+    and not (batch.has_rushed_job and batch.has_only_held_jobs)
+}
+
 fn group_by_cartridge(queue: Queue) -> List<Batch> {
+  claim every batch in result { describes(batch, queue.requests, queue.jobs) }
+  claim every request in queue.requests {
+    any batch in result { batch.cartridge == request.file.cartridge }
+  }
+
   (rushed_for_jobs, called_for) = (queue.rushed_for_jobs(), queue.called_for())
   var batches = Map<Cartridge, Batch>()
-  for request in queue.requests {
+  for at, request in queue.requests {
+    invariant every seen in queue.requests[..at] { batches.has(seen.file.cartridge) }
+    invariant every key, found in batches {
+      found.cartridge == key and describes(found, queue.requests[..at], queue.jobs)
+    }
+
     cartridge = request.file.cartridge
     edit batch = batches.get_or_insert(cartridge, Batch {
       cartridge,
@@ -110,6 +162,16 @@ pub fn next_load(
   situation: Situation,
   shelved: [Cartridge?],
 ) -> Batch? {
+  claim if result is some(batch) { not is_on_hold(queue, policy, situation, batch.cartridge) }
+  claim if result is none {
+    every request in queue.requests {
+      cartridge = request.file.cartridge
+      situation.now <= request.asked_at + situation.waiting_limit
+        or shelved.get(cartridge) != some(some(cartridge))
+        or not is_fair_load(queue.requests, situation, cartridge)
+    }
+  }
+
   ranked_batches(queue, policy, situation).first_where(batch => {
     shelved[batch.cartridge] is not none
       and batch.standing(policy, situation) is not :gathering | :held

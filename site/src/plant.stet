@@ -173,7 +173,7 @@ pub fn Plant.job_waits(self) -> Waits {
 }
 
 fn Plant.run_robot(edit self) {
-  claim robot_ran(old self, self)
+  claim robot_ran(old self, self) and rules.respects_holds(old self, self)
 
   if @robot.has_arrived() { @finish_trip() }
   if @robot.errand == :resting and dispatch.next_errand(self) is some((errand, place)) {

@@ -119,6 +119,8 @@ pub fn Queue.waiting_on(self, cartridge: Cartridge) -> List<Request> {
 
 // The cartridges that some rushed job is waiting for.
 pub fn Queue.rushed_for_jobs(self) -> List<Cartridge> {
+  claim every cartridge in result { is_called_for(@jobs, cartridge) }
+
   var found = List<Cartridge>()
   for job in @jobs {
     if job.urgency == :rushed { found.append(job.cartridges()) }
@@ -127,8 +129,18 @@ pub fn Queue.rushed_for_jobs(self) -> List<Cartridge> {
   found
 }
 
-// For each cartridge, whether some job that isn't on hold is waiting for it.
+// Some job that isn't on hold is waiting for the cartridge.
+pub spec fn is_called_for(jobs: [Job], cartridge: Cartridge) -> Bool {
+  any job in jobs {
+    job.urgency != :held and any file in job.wanted { file.cartridge == cartridge }
+  }
+}
+
+// This has an answer for each cartridge.
 pub fn Queue.called_for(self) -> List<Bool> {
+  claim result.size == cartridge_count
+  claim every cartridge: Cartridge { result[cartridge] == is_called_for(@jobs, cartridge) }
+
   var found = List.filled(cartridge_count, false)
   for job in @jobs {
     if job.urgency == :held { continue }

@@ -7,7 +7,7 @@ import ./catalog {
 import ./drive { Drive }
 import ./plant { Input, Plant }
 import ./policy { Policy }
-import ./queue { Request, copies, differ_only_in_rush }
+import ./queue { Request, copies, differ_only_in_rush, is_called_for }
 
 pub spec fn is_lawful_second(before: Plant, after: Plant) -> Bool {
   // The buffer goes on answering for every run that it has ever taken in.
@@ -21,6 +21,7 @@ pub spec fn is_lawful_second(before: Plant, after: Plant) -> Bool {
     // Once a request passes the waiting limit, no newer one gets a cartridge loaded ahead of it.
     and loads_fairly(before, after)
     and sends_away_fairly(before, after)
+    and respects_holds(before, after)
     and before.policy.justifies(after.writers_wanted, before.buffer.fill, before.writers_wanted)
     and after.now == before.now + 1
     and has_same_orders(before, after)
@@ -230,6 +231,35 @@ pub spec fn has_waited_longest(plant: Plant, cartridge: Cartridge) -> Bool {
       }
     }
   }
+}
+
+// The robot doesn't set out for a cartridge of old files that's on hold.
+pub spec fn respects_holds(before: Plant, after: Plant) -> Bool {
+  if after.robot.errand is :loading(load) and after.robot.errand != before.robot.errand {
+    load.cartridge >= archive_count or is_worth_fetching(before, load.cartridge)
+  } else {
+    true
+  }
+}
+
+// Holds don't count, or a job that isn't held wants the cartridge, or a request for it is rushed or
+// past the limit.
+pub spec fn is_worth_fetching(plant: Plant, cartridge: Cartridge) -> Bool {
+  plant.policy.order == :arrival
+    or is_called_for(plant.queue.jobs, cartridge)
+    or any request in plant.queue.requests {
+      request.file.cartridge == cartridge and (request.is_rushed or is_past_limit(plant, request))
+    }
+}
+
+// An enabled drive is empty, and an overdue request's cartridge is in its slot with none before it.
+pub spec fn owes_load(plant: Plant) -> Bool {
+  (any drive in plant.drives { drive.is_enabled and drive.phase == :empty })
+    and any request in plant.queue.requests {
+      is_past_limit(plant, request)
+        and plant.library.is_shelved(request.file.cartridge)
+        and has_waited_longest(plant, request.file.cartridge)
+    }
 }
 
 // A newer request is never why a cartridge is sent away while someone still wants it.
