@@ -6,7 +6,7 @@ import ./library { Place }
 import ./planner
 import ./plant { Plant }
 import ./policy { Policy }
-import ./queue { Queue, Situation, is_fair_load }
+import ./queue { Queue, Situation }
 import ./robot { Errand, Load }
 import ./rules
 
@@ -49,12 +49,6 @@ fn next_load(plant: Plant) -> Load? {
   }
 
   situation = plant.situation()
-  prove every cartridge: Cartridge {
-    if rules.has_waited_longest(plant, cartridge) {
-      is_fair_load(plant.queue.requests, situation, cartridge)
-    }
-  }
-
   batch = try planner.next_load(plant.queue, plant.policy, situation, plant.library.slots)
   standing = batch.standing(plant.policy, situation)
   Load { cartridge: batch.cartridge, drive: id, purpose: :reading(batch.size, standing) }
