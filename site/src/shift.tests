@@ -288,6 +288,20 @@ test "whatever came before, if nobody asks for more then each job is done when i
   set_time_limit(120s)
   var shift = Shift(scenario, Policy {})
   for move in moves { play(edit shift, move) }
+  check_promises(shift)
+}
+
+test "with every job on hold, each is still done when it was expected" {
+  set_time_limit(120s)
+  var shift = Shift(each(Scenario.all), Policy { order: each(Order.grouped, Order.by_job) })
+  shift.advance(each(0, 1500))
+  for number in 1..=shift.plant.queue.jobs.size { shift.apply(:set_urgency(number, :held)) }
+  expect not forecast.of(shift.plant, shift.upcoming).has(:after_shift)
+  check_promises(shift)
+}
+
+// Plays the shift out with no more requests, and compares it with the forecast.
+fn check_promises(take shift: Shift) {
   promised = forecast.of(shift.plant, shift.upcoming)
   shift.upcoming.retain(arrival => arrival.input is not :ask(_))
   while not shift.is_over() {
