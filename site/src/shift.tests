@@ -1,9 +1,10 @@
-import ./catalog { DriveId }
+import ./catalog { DriveId, label }
 import ./forecast { Expected }
 import ./helpers
 import ./job { Urgency }
 import ./policy { BatchSize, LimitMinutes, Order, Priority, WriteMark }
 import ./queue { Request }
+import ./wording
 
 fn played(scenario: Scenario, policy: Policy = Policy {}) -> Shift {
   var shift = Shift(scenario, policy)
@@ -151,6 +152,60 @@ test "an overdue request's cartridge doesn't give way to writing while newer one
   }
 
   expect shift.plant.logbook.entries[seen..].any(entry => entry.event is :gave_way(_, _))
+}
+
+// The data lost, the average wait and the loads.
+fn figures(plant: Plant) -> (Int, Text, Int) {
+  (plant.buffer.lost, wording.wait(plant.waits().average()), plant.logbook.loads)
+}
+
+test "the usual orders give each scenario its known losses, waits and loads" {
+  shifts = Scenario.all.map(scenario => played(scenario))
+  expect shifts.map(shift => figures(shift.plant))
+    == [(0, "7m 58s", 120), (0, "19m 00s", 108), (0, "13m 17s", 101)]
+  expect shifts.map(shift => figures(shift.rival))
+    == [(0, "19m 18s", 137), (0, "47m 02s", 154), (0, "31m 17s", 116)]
+}
+
+// Each reader that gave way between these times, as when it did, its drive's number and its
+// cartridge.
+fn gave_way(plant: Plant, from: Str, to: Str) -> List<(Text, Int, Text)> {
+  plant.logbook.entries.filter_map(entry => {
+    :gave_way(id, cartridge) = entry.event else return none
+    time = wording.clock_with_seconds(entry.at)
+    if from <= time <= to { (time, id + 1, label(cartridge)) } else { none }
+  })
+}
+
+test "a buffer that's short of three drives gets each reader's as its own file ends" {
+  plant =
+    played(:record, policy: Policy { order: :arrival, limit_minutes: 40, write_mark: 90 }).plant
+  expect gave_way(plant, "09:11:20", "09:11:25") == [("09:11:20", 3, "CA6"), ("09:11:25", 1, "DE4")]
+  expect figures(plant) == (1500, "29m 10s", 122)
+}
+
+test "readers give way together when files are read by cartridge too" {
+  plant = played(:record, policy: Policy { limit_minutes: 10, write_mark: 90 }).plant
+  expect gave_way(plant, "10:11:26", "10:11:55") == [("10:11:26", 3, "DE4"), ("10:11:55", 1, "DE6")]
+  expect figures(plant) is (1326, "15m 20s", _)
+}
+
+// Two writers are called at 09:14:40. BO7 has nothing overdue, but is still winding to its file.
+test "an overdue reader that's due to give way doesn't wait for the first, and the rest read on" {
+  (ar3, bo5) = (2, 12)
+  var shift = Shift(:ordinary, Policy { limit_minutes: 10, write_mark: 90 })
+  for (cartridge, second) in [(ar3, 3600 + 14 * 60 + 45), (bo5, 3600 + 15 * 60 + 8)] {
+    shift.advance(second - shift.plant.now)
+    id = shift.plant.library.drives.find(cartridge) else panic("it's being read")
+    expect shift.plant.drives[id].phase == :ready
+    shift.advance(1)
+    expect shift.plant.drives[id].transfer() is some(:read_file(_))
+  }
+
+  shift.advance(shift_seconds)
+  expect gave_way(shift.plant, "09:14:40", "09:15:45")
+    == [("09:14:40", 2, "DE8"), ("09:15:45", 1, "BO7")]
+  expect figures(shift.plant) is (33, "10m 33s", _)
 }
 
 test "an ordinary day has 87 jobs, which wait longer than their files do" {
