@@ -70,6 +70,15 @@ pub fn next_step(plant: Plant, id: DriveId) -> Step {
     }
   }
 
+  // The buffer gets just the readers that are due to give way.
+  claim if rules.is_reader(plant, id) {
+    match result {
+      :begin(:read_file(_), _) => not rules.is_due_to_give_way(plant, id)
+      :give_way => rules.is_due_to_give_way(plant, id)
+      else => result == :release
+    }
+  }
+
   cartridge = plant.cartridge_in(id)
   if not is_archive(cartridge) { return next_write(plant, cartridge) }
   head = plant.drives[id].head

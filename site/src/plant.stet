@@ -235,10 +235,16 @@ fn Plant.refusal(self, id: DriveId, cartridge: Cartridge) -> Refusal? {
 
 fn Plant.run_drive(edit self, id: DriveId) {
   claim drives_ran(old self, self, id, id + 1)
+  claim rules.gives_way_when_due(old self, self, id)
 
   if @drives[id].phase == :ready { @assign(id) }
   @logbook.spend(id, @activity(id), @now)
   @move_tape(id)
+  prove rules.sends_away_fairly(old self, self)
+  proof need_only_falls(old self, self)
+  proof a_drive_to_spare(old self, id)
+  prove rules.enabled_drives(self) == rules.enabled_drives(old self)
+  prove rules.leaves_drives_to_buffer(old self, self)
 }
 
 fn Plant.move_tape(edit self, id: DriveId) {

@@ -315,6 +315,34 @@ test "newer requests don't break a tie between overdue readers" {
   expect given_up(plant) == [0]
 }
 
+test "as many readers give way as the buffer is short of, each as its own file ends" {
+  var plant = Plant { policy: Policy { order: each(Order.all) } }
+  for cartridge in 0..drive_count {
+    for number in 1..=20 {
+      plant.apply(:ask(request(cartridge, number, at: -2000 + cartridge)))
+    }
+  }
+
+  // The first writer is called at 600 GB, and another for each 225 GB after that.
+  short = each(1..=drive_count)
+  run_until(edit plant, it => it.library.drives.all(held => held is not none))
+  run(edit plant, each(1, 30, 55))
+  record(edit plant, (600 + 225 * (short - 1)).ceil_div(50))
+
+  // All four are overdue, so those whose requests are the newest are due.
+  for _ in 0..70 {
+    (drives, held) = (plant.drives, plant.library.drives)
+    plant.tick()
+    for id, drive in drives {
+      if drive.phase == :ready and held[id] is some(cartridge) and is_archive(cartridge) {
+        expect plant.drives[id].is_working() == (cartridge < drive_count - short)
+      }
+    }
+  }
+
+  expect plant.situation().mounted.count(is_archive) == drive_count - short
+}
+
 test "a run whose drive is disabled stays in the buffer, and is written again from its start" {
   var plant = Plant()
   record(edit plant, 12)

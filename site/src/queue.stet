@@ -129,6 +129,12 @@ pub fn Queue.rushed_for_jobs(self) -> List<Cartridge> {
   found
 }
 
+pub spec fn is_rushed_for(jobs: [Job], cartridge: Cartridge) -> Bool {
+  any job in jobs {
+    job.urgency == :rushed and any file in job.wanted { file.cartridge == cartridge }
+  }
+}
+
 // Some job that isn't on hold is waiting for the cartridge.
 pub spec fn is_called_for(jobs: [Job], cartridge: Cartridge) -> Bool {
   any job in jobs {

@@ -51,6 +51,7 @@ spec fn drives_ran(before: Plant, after: Plant, first: Int, end: Int) -> Bool {
         and (was.phase is not :threading(_) or rules.is_keeping(now))
     }
     and rules.sends_away_fairly(before, after)
+    and rules.leaves_drives_to_buffer(before, after)
     and rules.dates_jobs(before, after)
     and rules.keeps_jobs(before, after)
     and every request: Request {
@@ -114,5 +115,22 @@ proof fn reasons_last(before: Plant, after: Plant, from: Plant, to: Plant) {
     if rules.yields_to_writing(from, to, request) {
       rules.yields_to_writing(before, after, request)
     }
+  }
+}
+
+// Writing uses up tape, so the drives' turns can't add to what the buffer needs.
+proof fn need_only_falls(before: Plant, after: Plant) {
+  require after.writers_wanted == before.writers_wanted and after.library == before.library
+  require every cartridge: Cartridge {
+    length_of(after.buffer.tapes[cartridge]) >= length_of(before.buffer.tapes[cartridge])
+  }
+
+  claim rules.drives_needed(after) <= max(0, rules.drives_needed(before))
+}
+
+// A reader is only let off if the buffer can do without one of the drives.
+proof fn a_drive_to_spare(plant: Plant, id: DriveId) {
+  claim if rules.is_reader(plant, id) and not rules.is_due_to_give_way(plant, id) {
+    rules.drives_needed(plant) < rules.enabled_drives(plant)
   }
 }
