@@ -1,12 +1,10 @@
 // Decides what the robot and the drives do next. It only looks at the plant, and changes nothing.
 import ./buffer { fits, length_of }
-import ./catalog { Cartridge, DriveId, archive_count, cartridge_count, is_archive }
+import ./catalog { Cartridge, DriveId, archive_count, cartridge_count, drive_count, is_archive }
 import ./drive { Transfer }
 import ./library { Place }
 import ./planner
 import ./plant { Plant }
-import ./policy { Policy }
-import ./queue { Queue, Situation }
 import ./robot { Errand, Load }
 import ./rules
 
@@ -84,7 +82,7 @@ pub fn next_step(plant: Plant, id: DriveId) -> Step {
   head = plant.drives[id].head
   file = planner.next_read(plant.queue, plant.policy, plant.situation(), cartridge, head)
     else return :release
-  if cartridge_to_give_up(plant) == cartridge { return :give_way }
+  if must_give_way(plant, id) { return :give_way }
   :begin(:read_file(file), file.start)
 }
 
@@ -119,57 +117,73 @@ fn cartridge_to_write(plant: Plant) -> Cartridge? {
   none
 }
 
-// If the buffer needs more drives than are free or about to be, one has to stop reading. That's
-// the one with the least demand.
-fn cartridge_to_give_up(plant: Plant) -> Cartridge? {
-  claim every request in plant.queue.requests {
-    if result == request.file.cartridge { rules.yields_to_writing(plant, plant, request) }
+// For each drive that the buffer is short of, one has to stop reading. They're those with the least
+// demand.
+fn must_give_way(plant: Plant, id: DriveId) -> Bool {
+  claim if rules.is_reader(plant, id) { result == rules.is_due_to_give_way(plant, id) }
+
+  short = drives_short(plant)
+  if short == 0 { return false }
+  var ahead = 0
+  for other in 0..drive_count {
+    invariant if rules.is_reader(plant, id) {
+      ahead == range_list(0, other).count(first => rules.is_reader_before(plant, first, id))
+    }
+
+    if gives_way_before(plant, other, id) { ahead += 1 }
   }
+
+  ahead < short
+}
+
+// How many more drives the buffer needs than are writing, free or about to be.
+fn drives_short(plant: Plant) -> Int {
+  claim result == max(0, rules.shortfall(plant))
 
   // A drive is no use to the buffer without a tape to write to.
+  if cartridge_to_write(plant) is none { return 0 }
   needed = min(plant.writers_wanted, plant.buffer.usable_tapes())
   free = plant.drives.count(drive => drive.is_enabled and not drive.is_working())
-  if needed <= writer_count(plant) + free or cartridge_to_write(plant) is none { return none }
-  prove needed > rules.spare_drives(plant, plant)
-  situation = plant.situation()
-  readers = situation.mounted.filter(is_archive)
-  prove every id: DriveId {
-    if rules.is_reader(plant, id) and plant.library.drives[id] is some(cartridge) {
-      readers.has(cartridge)
-    }
+  prove needed == rules.drives_needed(plant)
+  prove writer_count(plant) + free == rules.spare_drives(plant, plant)
+  max(0, needed - writer_count(plant) - free)
+}
+
+fn gives_way_before(plant: Plant, first: DriveId, second: DriveId) -> Bool {
+  claim if rules.is_reader(plant, second) { result == rules.is_reader_before(plant, first, second) }
+
+  if not plant.drives[first].is_working() or not is_archive(plant.cartridge_in(first)) {
+    return false
   }
 
-  readers.min_by(cartridge => demand(plant.queue, plant.policy, situation, cartridge))
+  (demand(plant, first), first) < (demand(plant, second), second)
 }
 
 // An overdue cartridge outranks the rest, and then only its longest wait counts, so that newer
 // requests can't tip the choice. The rest go by whether a rushed job is waiting, and then by how
 // many requests are.
-fn demand(
-  queue: Queue,
-  policy: Policy,
-  situation: Situation,
-  cartridge: Cartridge,
-) -> (Bool, Bool, Int) {
-  claim every request in queue.requests {
-    waited = situation.now - request.asked_at
-    if request.file.cartridge == cartridge and waited > situation.waiting_limit {
-      result.0 and not result.1 and result.2 >= waited
+fn demand(plant: Plant, id: DriveId) -> (Bool, Bool, Int) {
+  claim every request in plant.queue.requests {
+    if rules.is_for(plant, id, request) and rules.is_past_limit(plant, request) {
+      result.0 and not result.1 and result.2 >= plant.now - request.asked_at
     }
   }
 
   claim if result.0 {
-    any request in queue.requests {
-      request.file.cartridge == cartridge
-        and result.2 == situation.now - request.asked_at
-        and result.2 > situation.waiting_limit
+    any request in plant.queue.requests {
+      rules.is_for(plant, id, request)
+        and rules.is_past_limit(plant, request)
+        and result.2 == plant.now - request.asked_at
     }
+  } else {
+    result.1 == rules.serves_rushed_job(plant, id) and result.2 == rules.requests_for(plant, id)
   }
 
-  if queue.oldest_on(cartridge) is some(oldest) and situation.is_overdue(oldest) {
-    return (true, false, situation.now - oldest.asked_at)
+  cartridge = plant.cartridge_in(id)
+  if plant.queue.oldest_on(cartridge) is some(oldest) and plant.situation().is_overdue(oldest) {
+    return (true, false, plant.now - oldest.asked_at)
   }
 
-  has_rushed_job = policy.order != :arrival and queue.rushed_for_jobs().has(cartridge)
-  (false, has_rushed_job, queue.waiting_on(cartridge).size)
+  has_rushed_job = plant.policy.order != :arrival and plant.queue.rushed_for_jobs().has(cartridge)
+  (false, has_rushed_job, plant.queue.waiting_on(cartridge).size)
 }

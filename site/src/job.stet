@@ -69,6 +69,10 @@ pub fn Job.waited(self, now: Int) -> Int { (@done_at else now) - @began_at }
 
 // The cartridges that it's waiting for, in the rack's order.
 pub fn Job.cartridges(self) -> List<Cartridge> {
+  claim every cartridge: Cartridge {
+    result.has(cartridge) == (any file in @wanted { file.cartridge == cartridge })
+  }
+
   var found = List<Cartridge>()
   for file in @wanted {
     if not found.has(file.cartridge) { found.push(file.cartridge) }

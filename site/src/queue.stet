@@ -119,7 +119,7 @@ pub fn Queue.waiting_on(self, cartridge: Cartridge) -> List<Request> {
 
 // The cartridges that some rushed job is waiting for.
 pub fn Queue.rushed_for_jobs(self) -> List<Cartridge> {
-  claim every cartridge in result { is_called_for(@jobs, cartridge) }
+  claim every cartridge: Cartridge { result.has(cartridge) == is_rushed_for(@jobs, cartridge) }
 
   var found = List<Cartridge>()
   for job in @jobs {

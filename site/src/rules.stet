@@ -289,14 +289,19 @@ pub spec fn yields_to_older(before: Plant, after: Plant, request: Request) -> Bo
 
 // The buffer wants more drives than the readers have left it, and has a tape for one more. If the
 // request is past the limit, each cartridge that goes on being read has one that's at least as old.
+// Those that haven't don't count as going on if the buffer needs all of their drives as well.
 pub spec fn yields_to_writing(before: Plant, after: Plant, request: Request) -> Bool {
-  min(after.writers_wanted, usable_tapes(before)) > spare_drives(before, after)
-    and every id: DriveId {
-      if is_past_limit(before, request) and is_reader(after, id) {
-        any other in before.queue.requests {
-          after.library.drives[id] == other.file.cartridge and other.asked_at <= request.asked_at
-        }
-      }
+  newer = range_list(0, drive_count).count(id => is_newer_reader(before, after, id, request))
+  min(after.writers_wanted, usable_tapes(before)) > spare_drives(before, after) + newer
+}
+
+// The request is past the limit, and the drive is left with a cartridge that has none as old.
+pub spec fn is_newer_reader(before: Plant, after: Plant, id: Int, request: Request) -> Bool {
+  0 <= id < drive_count
+    and is_past_limit(before, request)
+    and is_reader(after, id)
+    and every other in before.queue.requests {
+      not is_for(after, id, other) or other.asked_at > request.asked_at
     }
 }
 

@@ -280,13 +280,14 @@ fn hurried(scenario: Scenario, order: Order) -> (Int, Int, Int) {
   (shift.plant.logbook.loads, shift.plant.waits().total, shift.plant.buffer.lost)
 }
 
-// These figures are from the program as it was before it knew of holds.
+// These figures are from the program as it was before it knew of holds, but with today's rule for
+// how many readers give way.
 test "with no job on hold, rushed jobs and By job give the loads, waits and losses that they did" {
   set_time_limit(120s)
   expect Scenario.all.map(scenario => hurried(scenario, :grouped))
-    == [(116, 207_739, 0), (108, 592_930, 0), (99, 234_026, 1081)]
+    == [(116, 207_739, 0), (108, 592_930, 0), (100, 237_492, 918)]
   expect Scenario.all.map(scenario => hurried(scenario, :arrival))
-    == [(144, 491_223, 0), (156, 1_509_716, 0), (116, 425_926, 1228)]
+    == [(144, 491_223, 0), (156, 1_509_716, 0), (118, 430_146, 1278)]
   expect Scenario.all.map(scenario => hurried(scenario, :by_job))
     == [(116, 193_904, 0), (110, 620_404, 0), (99, 237_539, 959)]
 }

@@ -116,6 +116,16 @@ proof fn reasons_last(before: Plant, after: Plant, from: Plant, to: Plant) {
       rules.yields_to_writing(before, after, request)
     }
   }
+
+  prove rules.usable_tapes(from) <= rules.usable_tapes(before)
+  prove rules.spare_drives(before, after) <= rules.spare_drives(from, to)
+  prove every request: Request {
+    every id: DriveId {
+      if rules.is_newer_reader(before, after, id, request) {
+        rules.is_newer_reader(from, to, id, request)
+      }
+    }
+  }
 }
 
 // Writing uses up tape, so the drives' turns can't add to what the buffer needs.
