@@ -1,5 +1,5 @@
-import test_tabs { css }
-import ./pages { now_on, open_paused, play_for, untouched_shift }
+import test_tabs { BoundingBox, css, wait }
+import ./pages { now_on, open_by_touch, open_paused, play_for, side_margin, untouched_shift }
 
 with test_tabs
 
@@ -70,4 +70,22 @@ test "a cartridge for new data says how much is on it" {
     "{used % 45} GB of copies that aren’t complete",
     "{(1200 - used).with_commas()} GB still blank",
   ]
+}
+
+test "on a phone, a file's name, who wants it and its Request button are in view together" {
+  set_time_limit(120s)
+  width = each(360, 390)
+  tab = open_by_touch(width, 800)
+  screen = BoundingBox { x: 0.0, y: 0.0, width: F64(width), height: 800.0 }
+  tab.tap("Cartridge AR7")
+  wait(1s)
+  readers = css(".files tbody tr:nth-child(3) .readers")
+  for names in ["Dubois", "Dubois, you"] {
+    expect tab.texts(readers) == [names] and not tab.overflows_horizontally(css(".files"))
+    for part in [css(".files td", text: "AR7/03"), readers, "Request AR7/03"] {
+      expect side_margin(tab.bounding_box(part), screen) > 0.0
+    }
+
+    if tab.is_enabled("Request AR7/03") { tab.tap("Request AR7/03") }
+  }
 }

@@ -1,5 +1,5 @@
 import test_tabs { BrowserTab, css, open_blank_tab, wait }
-import ./pages { drawn_in_drive, now_on, open_paused, play_until }
+import ./pages { drawn_in_drive, now_on, open_by_touch, open_paused, play_until, side_margin }
 import ./policy { Policy }
 import ./shift { Shift }
 
@@ -324,11 +324,8 @@ test "Hold works by keyboard, and the focus stays in the panel when its job is d
 
 test "Hold works by touch on a phone" {
   set_time_limit(120s)
-  tab = open_blank_tab()
-  tab.add_touch_screen()
-  tab.resize(360, 800)
-  tab.visit("/")
-  for label in ["Pause", "Jobs", "Hold job 9"] { tab.tap(label) }
+  tab = open_by_touch(360, 800)
+  for label in ["Jobs", "Hold job 9"] { tab.tap(label) }
   expect is_pressed(tab, "Hold job 9") and expected_of(tab, 1) == "08:13:54"
   expect not tab.overflows_horizontally(css(".job-list"))
 }
@@ -393,6 +390,15 @@ test "the jobs fit a phone, a tablet and a laptop, with nothing left out" {
     expect not tab.overflows_horizontally(css("html"))
     expect not tab.overflows_horizontally(css(".job-list"))
     expect job_on(tab, 1) == wide and tab.is_visible("Rush job 1") and tab.is_visible("Hold job 1")
+  }
+}
+
+test "on a laptop, Hold has a clear margin from the panel's edge" {
+  set_time_limit(120s)
+  tab = open_jobs()
+  for width in [1280, 1400] {
+    tab.resize(width, 800)
+    expect side_margin(tab.bounding_box("Hold job 1"), tab.bounding_box(css(".papers"))) >= 12.0
   }
 }
 

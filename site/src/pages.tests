@@ -1,5 +1,5 @@
 // Helpers for the tests that open the page.
-import test_tabs { BrowserTab, css, open_tab, wait }
+import test_tabs { BoundingBox, BrowserTab, css, open_blank_tab, open_tab, wait }
 import ./policy { Policy }
 import ./scenario { Scenario }
 import ./shift { Shift }
@@ -10,6 +10,22 @@ pub fn open_paused() -> BrowserTab {
   tab.click("Pause")
   tab.set_frame_rate(4)
   tab
+}
+
+// The same, on a touch screen of this size.
+pub fn open_by_touch(width: Int, height: Int) -> BrowserTab {
+  tab = open_blank_tab()
+  tab.add_touch_screen()
+  tab.resize(width, height)
+  tab.visit("/")
+  tab.tap("Pause")
+  tab.set_frame_rate(4)
+  tab
+}
+
+// How near the box comes to either side of the other. It's negative if it sticks out.
+pub fn side_margin(box: BoundingBox, within: BoundingBox) -> F64 {
+  min(box.x - within.x, within.x + within.width - box.x - box.width)
 }
 
 // The seconds since the shift began, by the page's own clock.
