@@ -2,7 +2,7 @@ import test_tabs { BrowserTab, css, open_tab, wait }
 import ./policy { Policy }
 import ./shift { Shift }
 import ./catalog { label }
-import ./pages { now_on, open_paused, play_for, untouched_shift }
+import ./pages { now_on, open_by_touch, open_paused, play_for, side_margin, untouched_shift }
 
 with test_tabs
 
@@ -77,6 +77,39 @@ test "the page fits a phone, a tablet and a laptop" {
     expect not tab.overflows_horizontally(css("html"))
     expect not tab.overflows_horizontally(css(".load-order"))
   }
+}
+
+// The widths on each side of those where the layout changes, and some common ones.
+const window_widths = [360, 390, 512, 640, 641, 800, 992, 993, 1216, 1217, 1280, 1400, 1920]
+
+fn expect_buttons_clear(tab: BrowserTab, table: Str, panel: Str) {
+  for width in window_widths {
+    tab.resize(width, 800)
+    edges = tab.bounding_box(css(panel))
+    expect 0.0 <= edges.x and edges.x + edges.width <= F64(width)
+    expect not tab.overflows_horizontally(css("html, {panel}, {table}"))
+    for button in tab.bounding_boxes(css("{table} td button")) {
+      expect side_margin(button, edges) >= 5.0
+    }
+  }
+}
+
+test "from 360 px up, every row's buttons are in view and clear of their panel's edges" {
+  set_time_limit(120s)
+  tab = if each(false, true) { open_by_touch(1280, 800) } else { open_paused() }
+
+  // With no drive, every request of the busiest shift is left in the tables.
+  tab.type("Scenario", "Conference rush")
+  for number in 1..=4 { tab.click("Drive {number} enabled") }
+  tab.click("Skip to the end")
+  tab.click("Look around")
+  expect_buttons_clear(tab, ".load-order", ".papers")
+  tab.click("Jobs")
+  expect_buttons_clear(tab, ".job-list", ".papers")
+  tab.click("Cartridge BO2")  // This has the file that the most people want.
+  wait(1s)
+  expect tab.texts(css(".readers")).any(names => names.size > 50)
+  expect_buttons_clear(tab, ".files", ".inspector")
 }
 
 test "the figures, the orders and the report fit once they're full of numbers" {
