@@ -77,6 +77,9 @@ html, body { background: #0d1018; }
 :is(.load-order, .job-list) tr > :first-child { padding-inline-start: 0.85rem; }
 :is(.load-order, .job-list) td:last-child { padding-inline-end: 0.85rem; }
 
+/* A column of buttons grows to hold them, since they're wider on a touch screen. */
+:is(.load-order, .job-list, .files) tr > :last-child { max-width: none; }
+
 /* A narrow table drops its tapes, and then its turns and counts, so that Rush stays in reach. */
 @container (max-width: 52rem) {
   .load-order tr > :nth-child(3) { display: none; }
@@ -117,6 +120,14 @@ html, body { background: #0d1018; }
 
 dialog.inspector { width: min(32rem, 100vw); max-width: none; }
 dialog.inspector::backdrop { background: rgb(0 0 0 / 0.2); backdrop-filter: none; }
+
+/* On a phone a cartridge's files close up, so that each Request is in view beside its file. */
+@media (max-width: 40rem) {
+  .files tr > * { font-size: 0.8rem; }
+  .files tr > :is(th, td):nth-child(n + 2) { width: auto; min-width: 0; padding-inline: 0.5rem 0; }
+  .files th * { white-space: normal; text-align: start; }
+  .files td button { padding-inline: 0.5rem; }
+}
 
 dialog.help { width: min(42rem, 100vw - 1.5rem); max-width: none; }
 dialog.report { width: min(72rem, 100vw - 1.5rem); max-width: none; }
