@@ -1,5 +1,5 @@
-import test_tabs { css }
-import ./pages { now_on, open_paused, play_for }
+import test_tabs { BrowserTab, css }
+import ./pages { now_on, open_by_touch, open_paused, play_for }
 import ./shift { Shift }
 import ./wording
 
@@ -44,4 +44,29 @@ test "each experiment's average wait is beside its priority" {
   expect tab.texts(css(".controls .waited")) == List.filled(4, "0m 00s")
   tab.click("Skip to the end")
   expect tab.texts(css(".controls .waited")) == ["7m 34s", "8m 33s", "13m 35s", "6m 49s"]
+}
+
+const sliders: List<Text> = ["Smallest batch", "Waiting limit", "Start writing at"]
+const usual_readings: List<Text> = ["1 request", "20 min", "40% full"]
+
+fn readings(tab: BrowserTab) -> List<Text> { tab.texts(css(".slider b")) }
+
+test "a swipe up from a slider scrolls the page and leaves its order, but a drag sets it" {
+  set_time_limit(120s)
+  tab = open_by_touch(390, 800)
+  for slider in sliders {
+    tab.finger_down(slider, 290.0, 8.0)
+    top = tab.bounding_box(slider).y
+    tab.finger_move(slider, 290.0, -112.0)
+    tab.finger_up()
+    expect readings(tab) == usual_readings and tab.bounding_box(slider).y < top
+    tab.scroll_by(css(".controls"), 0.0, -120.0)
+  }
+
+  // At 40%, the knob is two sevenths of the way along.
+  width = tab.bounding_box("Start writing at").width
+  tab.finger_down("Start writing at", width * 2.0 / 7.0, 8.0)
+  tab.finger_move("Start writing at", width, 8.0)
+  tab.finger_up()
+  expect readings(tab) == ["1 request", "20 min", "90% full"]
 }
