@@ -1,5 +1,5 @@
 import test_tabs { BrowserTab, css, wait }
-import ./pages { now_on, open_paused, play_until, untouched_shift }
+import ./pages { now_on, open_by_touch, open_paused, play_until, untouched_shift }
 import ./plant { Plant }
 import ./shift { Shift }
 
@@ -236,4 +236,32 @@ test "orders that are worded alike add up, and those that never ran don't win a 
     half_hours,
     has_extra_second: false,
   }))
+}
+
+// The report's title, headline and verdict are all inside it, and on a screen of this height.
+fn shows_top(tab: BrowserTab, height: Int) -> Bool {
+  wait(1s)
+  report = tab.bounding_box(css(".report"))
+  tab.bounding_boxes(css(".report hgroup > *, .verdict")).all(part => {
+    part.y >= max(0.0, report.y)
+      and part.y + part.height <= min(F64(height), report.y + report.height)
+  })
+}
+
+test "on a phone the report opens at its top, where it says that data was lost" {
+  set_time_limit(120s)
+  (width, height) = each((360, 640), (390, 800))
+  tab = open_by_touch(width, height)
+  tab.type("Scenario", "Record beam")
+  tab.type("Start writing at", "90")
+  wait(20s)  // The scenario's summary goes.
+  tab.tap("Skip to the end")
+  expect tab.is_visible("Record beam: the shift is over") and shows_top(tab, height)
+  expect tab.has_text(css(".verdict"), "1,472 GB of new data was lost")
+  tab.tap("Look around")
+  tab.tap("Report")
+  expect shows_top(tab, height)
+  tab.tap("Try other orders")
+  tab.tap("Skip to the end")
+  expect shows_top(tab, height)
 }
