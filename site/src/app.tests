@@ -131,6 +131,43 @@ test "the figures, the orders and the report fit once they're full of numbers" {
   }
 }
 
+// The open dialog has the focus and can't be scrolled up. This leaves it scrolled down, and closes
+// it.
+fn expect_dialog_at_top(tab: BrowserTab) {
+  wait(1s)
+  top = tab.bounding_box(css("dialog h2")).y
+  tab.scroll_by(css("dialog"), 0.0, -10_000.0)
+  expect top > 0.0 and tab.bounding_box(css("dialog h2")).y == top
+  expect tab.count(css("dialog :focus")) == 1
+  tab.scroll_by(css("dialog"), 0.0, 10_000.0)
+  tab.press("escape")
+}
+
+test "each dialog opens at its top, in any window and after any number of tries" {
+  set_time_limit(120s)
+  tab = open_paused()
+  for tries in 1..=26 {
+    tab.resize(1366, 650)
+    tab.press_in("Skip to the end", "enter")
+
+    // By the last of these, the report's table has a second page.
+    if tries is 1 | 12 | 26 {
+      expect_dialog_at_top(tab)
+      for (width, height) in [(360, 640), (800, 360), (1366, 650)] {
+        tab.resize(width, height)
+        for opener in ["How it works", "Cartridge AR7", "Report"] {
+          tab.press_in(opener, "enter")
+          expect_dialog_at_top(tab)
+        }
+      }
+    } else {
+      tab.press("escape")
+    }
+
+    tab.press_in("Start over", "enter")
+  }
+}
+
 test "nothing that someone clicks or types breaks the page" {
   set_time_limit(120s)
   tab = open_tab("/")
