@@ -80,7 +80,8 @@ fn verdict(latest: Outcome) -> Text {
 pub view Report(latest: Outcome) {
   <dialog.Dialog class="report" aria-label="Shift report" on.close={station.show_report(false)}>
     <div class="stack">
-      <hgroup>
+      // Otherwise the focus would start at the table, and the browser would scroll down to that.
+      <hgroup tabindex="-1" autofocus>
         <p>"{latest.scenario.title}: the shift is over"</p>
         <h2>
           if latest.ours.moving is some(share) {
