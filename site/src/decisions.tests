@@ -1,5 +1,5 @@
 import test_tabs { css }
-import ./pages { open_paused, play_for }
+import ./pages { open_paused, play_for, play_until }
 
 with test_tabs
 
@@ -31,4 +31,20 @@ test "the log says when a drive switches to writing" {
   play_for(tab, 300)
   expect tab.has_text(css(".decisions"), "because the buffer needs a writer.")
   expect tab.has_text(css(".decisions"), "to write new data.")
+}
+
+test "your file arrives at the second when Jobs says that it was done" {
+  set_time_limit(120s)
+  tab = open_paused()
+  for label in ["Cartridge AR2", "Request AR2/01", "Close", "Rush AR2", "Decisions"] {
+    tab.click(label)
+  }
+
+  play_until(tab, 90)
+  lines = tab.texts(css(".decisions time, .decisions span"))
+  expect lines[..2] == ["08:01:30", "Your file AR2/01 arrived after 1m 30s."]
+  expect lines[lines.size - 2] == "08:00:22" and lines[lines.size - 1].starts_with("Loaded AR2 ")
+  tab.click("Jobs")
+  tab.click("Show done jobs")
+  expect tab.texts(css(".expected.done")) == ["Done 08:01:30"]
 }
