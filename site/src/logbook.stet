@@ -37,14 +37,20 @@ pub fn Waits.average(self) -> Int? {
   if @count == 0 { none } else { @total / @count }
 }
 
-pub data Logbook {
-  spans: List<List<Span>> = List.filled(drive_count, []),
-  seconds: List<Size> = List.filled(Activity.all.size, 0),
-  entries: List<Entry> = [],
-  loads: Int = 0,
-  waits: Waits = Waits {},
-  experiment_waits: List<Waits> = List.filled(Experiment.all.size, Waits {}),
+pub type Logbook {
+  pub readonly spans: List<List<Span>> = List.filled(drive_count, []),
+  pub readonly seconds: List<Size> = List.filled(Activity.all.size, 0),
+  pub readonly entries: List<Entry> = [],
+  pub readonly loads: Int = 0,
+  pub readonly waits: Waits = Waits {},
+  pub readonly experiment_waits: List<Waits> = List.filled(Experiment.all.size, Waits {}),
 }
+  // The entries are in order of time.
+  claim every later in 0..@entries.size {
+    every earlier in 0..later { @entries[earlier].at <= @entries[later].at }
+  }
+
+pub fn Logbook.new() -> Logbook { Logbook {} }
 
 // Records what the drive did in the second that starts at `now`.
 pub fn Logbook.spend(edit self, drive: DriveId, activity: Activity, now: Int) {

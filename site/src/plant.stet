@@ -33,7 +33,7 @@ pub type Plant {
   pub readonly buffer: Buffer = Buffer(),
   pub readonly drives: List<Drive> = List.filled(drive_count, Drive {}),
   pub readonly robot: Robot = Robot {},
-  pub readonly logbook: Logbook = Logbook {},
+  pub readonly logbook: Logbook = Logbook(),
   pub readonly writers_wanted: Int = 0,
   pub readonly is_losing_data: Bool = false,
 }

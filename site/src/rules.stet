@@ -18,6 +18,7 @@ pub spec fn is_lawful_second(before: Plant, after: Plant) -> Bool {
     and writes_properly(before, after)
     and keeps_requests(before, after)
     and dates_jobs(before, after)
+    and dates_entries(before, after)
     and keeps_jobs(before, after)
     and every id: DriveId { reads_at_most(before.drives[id], after.drives[id], 1) }
     // Once a request passes the waiting limit, no newer one gets a cartridge loaded ahead of it.
@@ -159,6 +160,16 @@ pub spec fn dates_jobs(before: Plant, after: Plant) -> Bool {
   after.queue.jobs.size == before.queue.jobs.size and every at, job in before.queue.jobs {
     done_at = after.queue.jobs[at].done_at
     done_at == job.done_at or (job.done_at is none and done_at == before.now + 1)
+  }
+}
+
+// A file's arrival is logged at the end of this second, as its job's is. All else is logged at the
+// start, when it's decided.
+pub spec fn dates_entries(before: Plant, after: Plant) -> Bool {
+  every entry in after.logbook.entries {
+    before.logbook.entries.has(entry)
+      or entry.at
+        == (if entry.event is :answered_operator(_, _) { before.now + 1 } else { before.now })
   }
 }
 

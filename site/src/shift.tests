@@ -1,9 +1,9 @@
-import ./catalog { DriveId, label }
+import ./catalog { DriveId, files_on, label }
 import ./forecast { Expected }
 import ./helpers
 import ./job { Urgency }
 import ./policy { BatchSize, LimitMinutes, Order, Priority, WriteMark }
-import ./queue { Request }
+import ./queue { Request, operator_name }
 import ./wording
 
 fn played(scenario: Scenario, policy: Policy = Policy {}) -> Shift {
@@ -399,4 +399,39 @@ test "in a whole shift, a job is done from the second that its last request is a
 
   expect shift.plant.queue.jobs.map(job => (job.physicist, job.began_at, job.done_at))
     == visits.map((id, requests) => (requests[0].physicist, requests[0].asked_at, done_at.get(id)))
+}
+
+// The page tells of each entry that's past those that it has seen, so none may go in before them.
+test "the log only grows, in order of time, and each file of yours arrives when its job is done" {
+  set_time_limit(120s)
+  var shift = Shift(:record, Policy { write_mark: 80 }), shared_seconds = 0
+  for cartridge in 0..32 {
+    for file in files_on(cartridge) {
+      shift.apply(:ask(Request { file, physicist: operator_name, asked_at: 0 }))
+    }
+  }
+
+  while not shift.is_over() {
+    seen = copy shift.plant.logbook.entries
+    shift.advance(1)
+    entries = shift.plant.logbook.entries
+    expect entries.starts_with(seen)
+    if entries.size > seen.size and entries[seen.size].at < entries[entries.size - 1].at {
+      shared_seconds += 1
+    }
+  }
+
+  entries = shift.plant.logbook.entries
+  expect entries == entries.sorted_by(entry => entry.at)
+  arrivals = entries.filter_map(entry => {
+    if entry.event is :answered_operator(_, waited) { (entry.at, waited) } else { none }
+  })
+
+  done = shift.plant.queue.jobs
+    .filter(job => job.physicist == operator_name)
+    .filter_map(job => job.done_at)
+  expect arrivals.size > 50 and arrivals == done.sorted().map(second => (second, second))
+
+  // Sometimes a file arrived at the end of a second in which something else was decided.
+  expect shared_seconds > 0
 }

@@ -21,16 +21,18 @@ spec fn is_on_course(robot: Robot, library: Library, drives: [Drive]) -> Bool {
 // The robot left each drive alone, took out what it had ejected, or gave it a fair load.
 spec fn robot_ran(before: Plant, after: Plant) -> Bool {
   Plant { library, drives, robot, logbook, .. } = after
-  identical(after, Plant { ..before, library, drives, robot, logbook }) and every id: DriveId {
-    (was, now) = (before.drives[id], after.drives[id])
-    match was.phase {
-      :ejected if now != was => now == Drive { ..was, phase: :empty }
-      :empty if library.drives[id] is some(cartridge) => was.is_enabled
-        and now == Drive { ..was, phase: :threading(threading_seconds) }
-        and (cartridge >= archive_count or rules.has_waited_longest(before, cartridge))
-      else => now == was and library.drives[id] == before.library.drives[id]
+  identical(after, Plant { ..before, library, drives, robot, logbook })
+    and rules.dates_entries(before, after)
+    and every id: DriveId {
+      (was, now) = (before.drives[id], after.drives[id])
+      match was.phase {
+        :ejected if now != was => now == Drive { ..was, phase: :empty }
+        :empty if library.drives[id] is some(cartridge) => was.is_enabled
+          and now == Drive { ..was, phase: :threading(threading_seconds) }
+          and (cartridge >= archive_count or rules.has_waited_longest(before, cartridge))
+        else => now == was and library.drives[id] == before.library.drives[id]
+      }
     }
-  }
 }
 
 // Each of the drives in `first..end` has had its turn, and the others haven't.
@@ -53,6 +55,7 @@ spec fn drives_ran(before: Plant, after: Plant, first: Int, end: Int) -> Bool {
     and rules.sends_away_fairly(before, after)
     and rules.leaves_drives_to_buffer(before, after)
     and rules.dates_jobs(before, after)
+    and rules.dates_entries(before, after)
     and rules.keeps_jobs(before, after)
     and every request: Request {
       left = copies(queue.requests, request)
