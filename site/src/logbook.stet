@@ -62,9 +62,12 @@ pub fn Logbook.spend(edit self, drive: DriveId, activity: Activity, now: Int) {
   }
 }
 
-pub fn Logbook.note(edit self, now: Int, event: Event) {
+pub fn Logbook.note(edit self, at: Int, event: Event) {
   if event is :loaded(_) { @loads += 1 }
-  @entries.push(Entry { at: now, event })
+
+  // A file arrives as its second ends, so it stays after what other drives decide in that second.
+  place = @entries.partition_point(entry => entry.at <= at)
+  @entries.insert(place, Entry { at, event })
 }
 
 pub fn Logbook.count_answer(edit self, file: TapeFile, waited: Int) {

@@ -19,3 +19,10 @@ test "of two shares, the one that's nearer is rounded up" {
   expect Logbook { seconds: [3245, 1610, 3105, 2040, 0, 0] }.busy_shares() == some([33, 16, 31, 20])
   expect Logbook { seconds: [3210, 1645, 3080, 2065, 0, 0] }.busy_shares() == some([32, 17, 31, 20])
 }
+
+test "an entry goes after those of its own second, and before any that are later" {
+  var logbook = Logbook {}
+  for id, at in [5, 6, 5, 6] { logbook.note(at, :switched(id, true)) }
+  expect logbook.entries.map(entry => entry.event)
+    == [0, 2, 1, 3].map(id => Event.switched(id, true))
+}

@@ -276,10 +276,15 @@ fn Plant.assign(edit self, id: DriveId) {
 }
 
 fn Plant.deliver(edit self, file: TapeFile) {
-  for request in @queue.deliver(file, @now + 1) {
-    waited = @now + 1 - request.asked_at
+  arrived_at = @now + 1
+  for request in @queue.deliver(file, arrived_at) {
+    invariant rules.dates_entries(old self, self)
+
+    waited = arrived_at - request.asked_at
     @logbook.count_answer(file, waited)
-    if request.physicist == operator_name { @logbook.note(@now, :answered_operator(file, waited)) }
+    if request.physicist == operator_name {
+      @logbook.note(arrived_at, :answered_operator(file, waited))
+    }
   }
 }
 
