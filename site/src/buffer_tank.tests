@@ -1,5 +1,5 @@
 import test_tabs { css }
-import ./pages { open_paused, play_for, untouched_shift }
+import ./pages { open_paused, play_for, play_until, untouched_shift }
 
 with test_tabs
 
@@ -44,4 +44,20 @@ test "the lines on the tank follow the operator's mark" {
 
   // The tank runs from 340 at its bottom to 115 at its top, so these are 20, 40, 60 and 80%.
   for y in [295, 250, 205, 160] { expect tab.count(css(".level line[y1='{y}']")) == 1 }
+}
+
+test "when the lines are crowded, only the first and the last have a label" {
+  tab = open_paused()
+  tab.type("Start writing at", "75")
+  expect tab.texts(css(".level text")) == ["1 writer", "2 writers", "3 writers", "4 writers"]
+  tab.type("Start writing at", "80")
+  expect tab.texts(css(".level text")) == ["1 writer", "4 writers"]
+}
+
+test "the accelerator says how long the beam will stay on or off, rounded up" {
+  set_time_limit(120s)
+  tab = open_paused()
+  expect tab.texts(css(".accelerator text")) == ["Beam on", "for 45 min more"]
+  play_until(tab, 45 * 60 + 50)
+  expect tab.texts(css(".accelerator text")) == ["Beam off", "for 15 min more"]
 }

@@ -118,3 +118,11 @@ test "the resting robot doesn't hide the badge beside it" {
   expect badge.overlaps(tab.bounding_box(css(".mast")))
   expect tab.count(css(".mast ~ .handle")) == 48
 }
+
+test "the robot says what it's carrying, and so does that cartridge" {
+  tab = open_paused()
+  play_until(tab, 10)
+  expect tab.texts(css(".robot-status span")) == ["Taking AR7 to Drive 1 for 8 requests"]
+  tab.press_in("Cartridge AR7", "enter")
+  expect tab.texts(css(".whereabouts")) == ["Argus data, in the robot’s gripper"]
+}

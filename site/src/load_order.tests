@@ -1,5 +1,5 @@
 import test_tabs { BrowserTab, css }
-import ./pages { drawn_in_drive, open_paused, play_for, untouched_shift }
+import ./pages { drawn_in_drive, open_paused, play_for, play_until, untouched_shift }
 
 with test_tabs
 
@@ -59,4 +59,15 @@ test "by job puts first the cartridges that would finish jobs" {
   tab.click("By job")
   expect order_on(tab)[..5] == ["CA7", "DE2", "BO6", "AR7", "AR5"]
   expect not tab.is_disabled("Argus: High") and not tab.is_disabled("Rush CA7")
+}
+
+test "sorting the table leaves each cartridge its turn" {
+  tab = open_paused()
+  tab.click(css(".load-order th button", text: "Cartridge"))
+  expect order_on(tab)[..4] == ["AR1", "AR5", "AR7", "AR8"]
+  expect tab.texts(css(".load-order td[data-label='Turn']"))[..4] == ["11", "4", "1", "5"]
+  play_until(tab, 20)
+  tab.click("Decisions")
+  expect tab.texts(css(".decisions time, .decisions span"))
+    == ["08:00:12", "Loaded AR7 into Drive 1 for 8 requests."]
 }

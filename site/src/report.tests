@@ -133,6 +133,23 @@ test "by job is named in front of the other orders, and shortens the wait for jo
   expect tab.texts(css(".tries td"))[3] == waits[1]
 }
 
+test "the verdict says so when the orders did worse than first come, first served" {
+  tab = open_paused()
+  tab.type("Smallest batch", "8")
+  tab.type("Waiting limit", "60")
+  expect finish(tab) == ("batch 8, limit 60 min, write at 40%", "21m 32s", "76")
+  expect tab.texts(css(".verdict")) == [
+    "On average, readers waited 2m 14s more than they would have with first come, first served. No new data was lost.",
+  ]
+}
+
+test "a try's name adds up the time that each drive was off" {
+  tab = open_paused()
+  for number in 2..=4 { tab.click("Drive {number} enabled") }
+  expect finish(tab) == ("batch 1, limit 20 min, write at 40%, drives off 540 min", "1h 26m", "16")
+  expect tab.texts(css(".tries td"))[6..8] == ["308", "0 GB"]
+}
+
 test "separate stretches of the same orders add up" {
   set_time_limit(120s)
   tab = open_paused()
