@@ -1,6 +1,6 @@
 // The operator's say in the schedule. Each change takes effect at once.
 import ./catalog { Experiment }
-import ./policy { BatchSize, LimitMinutes, Order, Policy, Priority, WriteMark }
+import ./policy { BatchSize, LimitMinutes, ReadingOrder, Policy, Priority, WriteMark }
 import ./station
 import ./wording
 
@@ -30,17 +30,17 @@ pub view Controls() {
       <div class="choice">
         <span>"Read files"</span>
         <div class="segmented" role="group" aria-label="Reading order">
-          for order in Order.all {
+          for reading_order in ReadingOrder.all {
             <button
-              aria-pressed={order == @settings.order}
-              on.click={change(Policy { ..@settings, order })}
+              aria-pressed={reading_order == @settings.reading_order}
+              on.click={change(Policy { ..@settings, reading_order })}
             >
-              {order.title}
+              {reading_order.title}
             </button>
           }
         </div>
       </div>
-      <fieldset disabled={@settings.order == :arrival}>
+      <fieldset disabled={not @settings.heeds_preferences()}>
         for experiment in Experiment.all { <PriorityChoice experiment={experiment}/> }
         <BatchSlider/>
       </fieldset>

@@ -47,7 +47,7 @@ fn next_load(plant: Plant) -> Load? {
   }
 
   situation = plant.situation()
-  batch = try planner.next_load(plant.queue, plant.policy, situation, plant.library.slots)
+  batch = try planner.next_batch(plant.queue, plant.policy, situation, plant.library.slots)
   standing = batch.standing(plant.policy, situation)
   Load { cartridge: batch.cartridge, drive: id, purpose: :reading(batch.size, standing) }
 }
@@ -184,6 +184,6 @@ fn demand(plant: Plant, id: DriveId) -> (Bool, Bool, Int) {
     return (true, false, plant.now - oldest.asked_at)
   }
 
-  has_rushed_job = plant.policy.order != :arrival and plant.queue.rushed_for_jobs().has(cartridge)
+  has_rushed_job = plant.policy.heeds_preferences() and plant.queue.rushed_for_jobs().has(cartridge)
   (false, has_rushed_job, plant.queue.waiting_on(cartridge).size)
 }

@@ -111,7 +111,7 @@ pub view OrderButton(verb: Str, name: Str, is_pressed: Bool, on.press, ...button
     class="small order"
     aria-label="{verb} {name}"
     aria-pressed={is_pressed}
-    disabled={station.shift.plant.policy.order == :arrival or station.shift.is_over()}
+    disabled={not station.shift.plant.policy.heeds_preferences() or station.shift.is_over()}
     on.click={on.press()}
     ...
   >

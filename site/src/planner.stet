@@ -33,7 +33,7 @@ pub spec fn is_on_hold(
   situation: Situation,
   cartridge: Cartridge,
 ) -> Bool {
-  policy.order != :arrival
+  policy.reading_order != :arrival
     and situation.coming != cartridge
     and not is_called_for(queue.jobs, cartridge)
     and every request in queue.requests {
@@ -56,15 +56,17 @@ pub fn ranked_batches(queue: Queue, policy: Policy, situation: Situation) -> Lis
   }
 
   var batches = group_by_cartridge(queue)
-  if policy.order == :arrival { return batches }
 
-  tallies = if policy.order == :by_job { tally_jobs(queue, situation) } else { [] }
+  // The queue has its oldest request first, so the batches are already in order of arrival.
+  if not policy.heeds_preferences() { return batches }
+
+  tallies = if policy.reading_order == :by_job { tally_jobs(queue, situation) } else { [] }
 
   // The sort is stable, so the batch with the oldest request wins a tie.
   batches.sort_by(batch => {
     standing = batch.standing(policy, situation)
     if standing is :overdue | :rushed | :held { return (Int(standing), 0, 0) }
-    if policy.order == :grouped { return (Int(standing), -batch.size, 0) }
+    if policy.reading_order == :grouped { return (Int(standing), -batch.size, 0) }
     tally = tallies[batch.cartridge]
     (Int(standing), -tally.would_finish, -tally.waiting)
   })
@@ -140,7 +142,7 @@ fn group_by_cartridge(queue: Queue) -> List<Batch> {
 pub fn Batch.standing(self, policy: Policy, situation: Situation) -> Standing {
   // This outranks a hold too, since no newer request may be loaded ahead of an overdue one.
   if situation.is_overdue(@oldest) { return :overdue }
-  if policy.order == :arrival { return :ready }
+  if not policy.heeds_preferences() { return :ready }
   if @is_rushed or @has_rushed_job { return :rushed }
   if @has_only_held_jobs and situation.coming != @cartridge { return :held }
 
@@ -156,7 +158,8 @@ table standing_for(priority: Priority, can_gather: Bool) -> Standing {
   :low    | false => :low
 }
 
-pub fn next_load(
+// The first batch in line that can be loaded now.
+pub fn next_batch(
   queue: Queue,
   policy: Policy,
   situation: Situation,
@@ -199,7 +202,7 @@ pub fn next_read(
     }
   }
 
-  match policy.order {
+  match policy.reading_order {
     :grouped | :by_job => next_along_tape(queue, situation, cartridge, head)
     :arrival => next_in_line(queue, situation, cartridge, head)
   }

@@ -1,7 +1,7 @@
 import ./helpers { queue_of, request, request_in }
 import ./job { Visit }
 import ./library { Library }
-import ./policy { Order }
+import ./policy { ReadingOrder }
 
 // The limit is 20 minutes, as it is in the default policy.
 fn at_time(now: Int, mounted: List<Cartridge> = []) -> Situation {
@@ -42,7 +42,7 @@ test "a rushed job rushes each cartridge that it's waiting for, for just as long
   queue.add(request_in(visit, 24, 1, at: 60))
   expect line(queue, policy, 60) == [24, 16, 0, 8]
   expect line(queue, policy, 1201) == [0, 24, 16, 8]
-  expect line(queue, Policy { order: :arrival }, 60) == [0, 8, 16, 24]
+  expect line(queue, Policy { reading_order: :arrival }, 60) == [0, 8, 16, 24]
   _ = queue.deliver(request(24, 1).file, 70)
   expect queue.jobs[4].urgency == :usual
 }
@@ -73,7 +73,7 @@ fn queue_of_jobs(jobs: [List<Cartridge>]) -> Queue {
 
 test "by job ranks by the jobs finished, then by the jobs waiting, and then by age" {
   queue = queue_of_jobs([[0, 1, 0, 0], [2, 1], [3, 1], [4, 4], [8], [8]])
-  policy = Policy { order: :by_job }
+  policy = Policy { reading_order: :by_job }
   expect line(queue, policy, 60) == [8, 4, 1, 0, 2, 3]
 
   // With AR2 in a drive, each of the first three jobs needs only one more load.
@@ -83,7 +83,7 @@ test "by job ranks by the jobs finished, then by the jobs waiting, and then by a
 
 test "by job keeps to the statuses, and takes the overdue and the rushed by age" {
   var queue = queue_of_jobs([[0, 1], [2], [8], [8]])
-  policy = Policy { order: :by_job }
+  policy = Policy { reading_order: :by_job }
   expect line(queue, Policy { ..policy, priorities: [:normal, :low, :normal, :normal] }, 60)
     == [2, 0, 1, 8]
   expect line(queue, policy, 5000) == [0, 1, 2, 8]
@@ -100,19 +100,23 @@ test "cartridges on hold come after those that are gathering, oldest first whate
   var queue = queue_of_jobs([[0], [8, 8, 8], [8], [16]])
   for number in 1..=3 { queue.set_urgency(number, :held) }
   policy = Policy {
-    order: each(Order.grouped, Order.by_job),
+    reading_order: each(ReadingOrder.grouped, ReadingOrder.by_job),
     smallest_batch: 2,
     priorities: [:low, :high, :normal, :normal],
   }
 
   expect standings(queue, policy, at_time(60)) == [(16, :gathering), (0, :held), (8, :held)]
-  expect next_load(queue, policy, at_time(60), Library().slots) is none
+  expect next_batch(queue, policy, at_time(60), Library().slots) is none
 }
 
 test "a cartridge that anyone else wants is ranked with its held requests counted" {
   var queue = queue_of_jobs([[8, 8], [0, 0], [0]])
   queue.set_urgency(2, :held)
-  policy = Policy { order: each(Order.grouped, Order.by_job), smallest_batch: 3 }
+  policy = Policy {
+    reading_order: each(ReadingOrder.grouped, ReadingOrder.by_job),
+    smallest_batch: 3,
+  }
+
   expect standings(queue, policy, at_time(60)) == [(0, :ready), (8, :gathering)]
   expect line(queue, Policy { ..policy, smallest_batch: 1 }, 60) == [0, 8]
 
@@ -127,7 +131,7 @@ test "a hold gives way to the cartridge's own rush, to first come, and to the li
   queue.set_rushed(1, true)
   expect standings(queue, Policy {}, at_time(1200)) == [(1, :rushed), (8, :ready), (0, :held)]
   expect standings(queue, Policy {}, at_time(1201)) == [(0, :overdue), (1, :overdue), (8, :ready)]
-  expect standings(queue, Policy { order: :arrival }, at_time(60))
+  expect standings(queue, Policy { reading_order: :arrival }, at_time(60))
     == [(0, :ready), (1, :ready), (8, :ready)]
 }
 
@@ -139,21 +143,21 @@ test "a cartridge that's already on its way keeps its turn" {
 }
 
 test "first come, first served takes no notice of size or priority" {
-  policy = Policy { order: :arrival, priorities: [:low, :high, :high, :high] }
+  policy = Policy { reading_order: :arrival, priorities: [:low, :high, :high, :high] }
   expect line(mixed_queue(), policy, 60) == [0, 8, 16]
 }
 
 test "a small batch gathers for half of the limit" {
   (queue, policy) = (queue_of([request(3, 1)]), Policy { smallest_batch: 2 })
-  expect next_load(queue, policy, at_time(599), Library().slots) is none
-  expect next_load(queue, policy, at_time(600), Library().slots)?.cartridge == 3
+  expect next_batch(queue, policy, at_time(599), Library().slots) is none
+  expect next_batch(queue, policy, at_time(600), Library().slots)?.cartridge == 3
 }
 
 test "nothing is loaded while an overdue request's cartridge is on its way back to the rack" {
   var library = Library()
   library.exchange(:slot(0))
-  expect next_load(mixed_queue(), Policy {}, at_time(1200), library.slots)?.cartridge == 16
-  expect next_load(mixed_queue(), Policy {}, at_time(1201), library.slots) is none
+  expect next_batch(mixed_queue(), Policy {}, at_time(1200), library.slots)?.cartridge == 16
+  expect next_batch(mixed_queue(), Policy {}, at_time(1201), library.slots) is none
 }
 
 test "files are read along the tape, and those behind the head wait for the next pass" {
@@ -172,7 +176,7 @@ test "there's no second pass while an older request is stranded" {
 
 test "first come, first served reads what it was loaded for, and then yields to the next in line" {
   queue = queue_of([request(8, 1), request(0, 9, at: 5), request(0, 2, at: 10)])
-  policy = Policy { order: :arrival }
+  policy = Policy { reading_order: :arrival }
   expect next_read(queue, policy, at_time(20, mounted: [0]), 0, 0)?.number == 9
   expect next_read(queue, policy, at_time(20, mounted: [0]), 0, 500) is none
   expect next_read(queue, policy, at_time(20, mounted: [0, 8]), 0, 500)?.number == 9

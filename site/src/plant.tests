@@ -1,6 +1,6 @@
 import ./catalog { tape_length }
 import ./helpers { request }
-import ./policy { BatchSize, LimitMinutes, Order, WriteMark }
+import ./policy { BatchSize, LimitMinutes, ReadingOrder, WriteMark }
 
 fn run(edit plant: Plant, seconds: Int) {
   for _ in 0..seconds { plant.tick() }
@@ -63,7 +63,8 @@ test "an experiment's wait counts those who are still waiting, and is none if no
 }
 
 test "grouping loads each cartridge once, where first come, first served goes back and forth" {
-  var grouped = with_one_drive(), in_turn = with_one_drive(policy: Policy { order: :arrival })
+  var grouped = with_one_drive()
+  var in_turn = with_one_drive(policy: Policy { reading_order: :arrival })
   for asked in [request(0, 9), request(8, 1), request(0, 2), request(8, 5)] {
     grouped.apply(:ask(asked))
     in_turn.apply(:ask(asked))
@@ -138,7 +139,11 @@ test "a popular cartridge can't keep the only drive from an overdue request" {
 }
 
 test "newer requests don't send an overdue one's cartridge away, however pressing they are" {
-  policy = Policy { order: each(Order.all), priorities: [:low, :high, :normal, :normal] }
+  policy = Policy {
+    reading_order: each(ReadingOrder.all),
+    priorities: [:low, :high, :normal, :normal],
+  }
+
   var plant = with_one_drive(policy: policy)
   plant.apply(:ask(request(0, 9, at: -3000)))
   run_until(edit plant, it => it.activity(0) == :reading)
@@ -152,7 +157,7 @@ test "newer requests don't send an overdue one's cartridge away, however pressin
 }
 
 test "an older request does send an overdue one's cartridge away" {
-  var plant = with_one_drive(policy: Policy { order: each(Order.all) })
+  var plant = with_one_drive(policy: Policy { reading_order: each(ReadingOrder.all) })
   plant.apply(:ask(request(0, 9, at: -3000)))
   run_until(edit plant, it => it.activity(0) == :reading)
   plant.apply(:ask(request(0, 2, at: -2000)))
@@ -162,7 +167,10 @@ test "an older request does send an overdue one's cartridge away" {
 }
 
 test "a held request leaves the drives empty until it passes the limit, and is then fetched" {
-  var plant = Plant { policy: Policy { order: each(Order.grouped, Order.by_job) } }
+  var plant = Plant {
+    policy: Policy { reading_order: each(ReadingOrder.grouped, ReadingOrder.by_job) },
+  }
+
   plant.apply(:ask(request(7, 3)))
   plant.apply(:set_urgency(1, :held))
   run(edit plant, 1201)
@@ -264,7 +272,7 @@ fn given_up(plant: Plant) -> List<Cartridge> {
 }
 
 test "of two overdue readers the newer gives way to writing, however many requests it has" {
-  var plant = Plant { policy: Policy { order: each(Order.all) } }
+  var plant = Plant { policy: Policy { reading_order: each(ReadingOrder.all) } }
   for id in 2..drive_count { plant.apply(:set_enabled(id, false)) }
   for number in 1..=4 { plant.apply(:ask(request(0, number, at: -2000))) }
   for number in 1..=each(2, 9) { plant.apply(:ask(request(8, number, at: -1999))) }
@@ -292,7 +300,8 @@ test "a reader that a rushed job is waiting for gives way last, of those with no
   expect gives_way([:set_urgency(13, :rushed)]) == [0]
   expect gives_way([:set_urgency(13, :rushed), :set_urgency(9, :rushed)]) == [8]
   expect gives_way([:set_urgency(13, :rushed)], asked_at: -2000) == [8]
-  expect gives_way([:set_urgency(13, :rushed), :set_policy(Policy { order: :arrival })]) == [8]
+  expect gives_way([:set_urgency(13, :rushed), :set_policy(Policy { reading_order: :arrival })])
+    == [8]
   expect gives_way([:set_rushed(8, true)]) == [8]
 }
 
@@ -316,7 +325,7 @@ test "newer requests don't break a tie between overdue readers" {
 }
 
 test "as many readers give way as the buffer is short of, each as its own file ends" {
-  var plant = Plant { policy: Policy { order: each(Order.all) } }
+  var plant = Plant { policy: Policy { reading_order: each(ReadingOrder.all) } }
   for cartridge in 0..drive_count {
     for number in 1..=20 {
       plant.apply(:ask(request(cartridge, number, at: -2000 + cartridge)))
@@ -417,7 +426,7 @@ type Move =
   | toggle(DriveId)
   | rush(u8)
   | mark_job(u8, Urgency)
-  | choose(Order, LimitMinutes, BatchSize, WriteMark)
+  | choose(ReadingOrder, LimitMinutes, BatchSize, WriteMark)
   | pass(u8)
 
 fn play(edit plant: Plant, move: Move) {
@@ -432,8 +441,8 @@ fn play(edit plant: Plant, move: Move) {
     :mark_job(number, urgency) => if not plant.queue.jobs.is_empty() {
       plant.apply(:set_urgency(Int(number) % plant.queue.jobs.size + 1, urgency))
     }
-    :choose(order, limit_minutes, smallest_batch, write_mark) => {
-      plant.apply(:set_policy(Policy { order, limit_minutes, smallest_batch, write_mark }))
+    :choose(reading_order, limit_minutes, smallest_batch, write_mark) => {
+      plant.apply(:set_policy(Policy { reading_order, limit_minutes, smallest_batch, write_mark }))
     }
     :pass(seconds) => for _ in 0..seconds { tick_and_check(edit plant) }
   }

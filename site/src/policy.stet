@@ -2,10 +2,10 @@
 import ./buffer { buffer_capacity }
 import ./catalog { Cartridge, Experiment, drive_count, owner }
 
-pub table Order | title: Str {
-  grouped       | "By cartridge"
-  arrival       | "First come"
-  by_job        | "By job"
+pub table ReadingOrder | title: Str {
+  grouped              | "By cartridge"
+  arrival              | "First come"
+  by_job               | "By job"
 }
 
 pub table Priority | title: Str {
@@ -19,7 +19,7 @@ pub type BatchSize = Int where 1 <= it <= 8
 pub type WriteMark = Int where 20 <= it <= 90
 
 pub data Policy {
-  order: Order = :grouped,
+  reading_order: ReadingOrder = :grouped,
   limit_minutes: LimitMinutes = 20,
   smallest_batch: BatchSize = 1,
   write_mark: WriteMark = 40,
@@ -30,12 +30,14 @@ pub data Policy {
 // don't change cartridges back and forth around the mark.
 pub const drained_percent = 10
 
-// First come ignores the smallest batch and the priorities, so they don't tell its orders apart.
+// The operator's preferences are the rushes, the holds, the priorities and the smallest batch.
+// First come ignores them all. They're kept meanwhile, and count again once it's left.
+pub fn Policy.heeds_preferences(self) -> Bool { @reading_order != :arrival }
+
+// The policy without the settings that it ignores, so that those don't tell two tries apart.
 pub fn Policy.in_effect(self) -> Policy {
-  match @order {
-    :grouped | :by_job => self
-    :arrival => Policy { order: :arrival, limit_minutes: @limit_minutes, write_mark: @write_mark }
-  }
+  if @heeds_preferences() { return self }
+  Policy { reading_order: @reading_order, limit_minutes: @limit_minutes, write_mark: @write_mark }
 }
 
 pub fn Policy.waiting_limit(self) -> Int { @limit_minutes * 60 }

@@ -29,7 +29,7 @@ fn rows(outcomes: [Outcome], latest: Outcome) -> List<Row> {
 
 fn orders(tried: Outcome) -> Text {
   policy = tried.policy
-  reading = match policy.order {
+  reading = match policy.reading_order {
     :arrival => "first come"
     :grouped => "batch {policy.smallest_batch}{priorities(policy)}"
     :by_job => "by job, batch {policy.smallest_batch}{priorities(policy)}"

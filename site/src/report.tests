@@ -196,14 +196,18 @@ const worded_orders: List<(Policy, Text)> = [
     Policy { priorities: [:normal, :low, :high, :normal] },
     "batch 1, Boreas low, Calypso high, limit 20 min, write at 40%",
   ),
-  (Policy { order: :arrival, limit_minutes: 5 }, "first come, limit 5 min, write at 40%"),
+  (Policy { reading_order: :arrival, limit_minutes: 5 }, "first come, limit 5 min, write at 40%"),
   (
-    Policy { order: :by_job, priorities: [:normal, :low, :high, :normal] },
+    Policy { reading_order: :by_job, priorities: [:normal, :low, :high, :normal] },
     "by job, batch 1, Boreas low, Calypso high, limit 20 min, write at 40%",
   ),
-  (Policy { order: :arrival }, "first come, limit 20 min, write at 40%"),
+  (Policy { reading_order: :arrival }, "first come, limit 20 min, write at 40%"),
   (
-    Policy { order: :arrival, smallest_batch: 4, priorities: [:high, :normal, :normal, :low] },
+    Policy {
+      reading_order: :arrival,
+      smallest_batch: 4,
+      priorities: [:high, :normal, :normal, :low],
+    },
     "first come, limit 20 min, write at 40%",
   ),
 ]

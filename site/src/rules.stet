@@ -259,7 +259,7 @@ pub spec fn respects_holds(before: Plant, after: Plant) -> Bool {
 // Holds don't count, or a job that isn't held wants the cartridge, or a request for it is rushed or
 // past the limit.
 pub spec fn is_worth_fetching(plant: Plant, cartridge: Cartridge) -> Bool {
-  plant.policy.order == :arrival
+  plant.policy.reading_order == :arrival
     or is_called_for(plant.queue.jobs, cartridge)
     or any request in plant.queue.requests {
       request.file.cartridge == cartridge and (request.is_rushed or is_past_limit(plant, request))
@@ -407,7 +407,7 @@ pub spec fn is_more_overdue(plant: Plant, id: DriveId, other: DriveId) -> Bool {
 }
 
 pub spec fn serves_rushed_job(plant: Plant, id: DriveId) -> Bool {
-  plant.policy.order != :arrival
+  plant.policy.reading_order != :arrival
     and plant.library.drives[id] is some(cartridge)
     and is_rushed_for(plant.queue.jobs, cartridge)
 }

@@ -69,7 +69,7 @@ pub fn Shift.apply(edit self, input: Input) {
   @plant.apply(input)
   @rival.apply(
     if input is :set_policy(policy) {
-      :set_policy(Policy { ..policy, order: :arrival })
+      :set_policy(Policy { ..policy, reading_order: :arrival })
     } else {
       input
     }

@@ -2,7 +2,7 @@ import ./catalog { DriveId, files_on, label }
 import ./forecast { Expected }
 import ./helpers
 import ./job { Urgency }
-import ./policy { BatchSize, LimitMinutes, Order, Priority, WriteMark }
+import ./policy { BatchSize, LimitMinutes, ReadingOrder, Priority, WriteMark }
 import ./queue { Request, operator_name }
 import ./wording
 
@@ -58,7 +58,7 @@ test "each run that the accelerator makes is taken in or counted as lost" {
 }
 
 test "the rival gets the same work and orders, so it ties with first come, first served" {
-  var shift = Shift(:ordinary, Policy { order: :arrival, write_mark: 60 })
+  var shift = Shift(:ordinary, Policy { reading_order: :arrival, write_mark: 60 })
   shift.advance(500)
   shift.apply(:set_enabled(1, false))
   shift.advance(3000)
@@ -69,9 +69,9 @@ test "the rival gets the same work and orders, so it ties with first come, first
 // own idea of which cartridges count as loaded.
 test "in a hard shift, nobody past the limit sees a newer request's cartridge loaded first" {
   set_time_limit(120s)
-  (order, urgency) = (each(Order.grouped, Order.by_job), each(Urgency.all))
+  (reading_order, urgency) = (each(ReadingOrder.grouped, ReadingOrder.by_job), each(Urgency.all))
   var shift = Shift(:conference, Policy {
-    order,
+    reading_order,
     limit_minutes: 10,
     priorities: [:high, :low, :normal, :low],
   })
@@ -103,7 +103,8 @@ test "in a hard shift, nobody past the limit sees a newer request's cartridge lo
 // by how long each drive has been reading without a break.
 test "each request waits from the second it's asked until all of its file has passed a head" {
   set_time_limit(120s)
-  var shift = Shift(:conference, Policy { order: each(Order.all), limit_minutes: 10 })
+  var shift =
+    Shift(:conference, Policy { reading_order: each(ReadingOrder.all), limit_minutes: 10 })
   asks = Scenario.conference.arrivals().filter_map(arrival => {
     if arrival.input is :ask(request) { request } else { none }
   })
@@ -178,8 +179,12 @@ fn gave_way(plant: Plant, from: Str, to: Str) -> List<(Text, Int, Text)> {
 }
 
 test "a buffer that's short of three drives gets each reader's as its own file ends" {
-  plant =
-    played(:record, policy: Policy { order: :arrival, limit_minutes: 40, write_mark: 90 }).plant
+  plant = played(:record, policy: Policy {
+    reading_order: :arrival,
+    limit_minutes: 40,
+    write_mark: 90,
+  }).plant
+
   expect gave_way(plant, "09:11:20", "09:11:25") == [("09:11:20", 3, "CA6"), ("09:11:25", 1, "DE4")]
   expect figures(plant) == (1500, "29m 10s", 122)
 }
@@ -251,7 +256,7 @@ fn troubled(scenario: Scenario, policy: Policy) -> (Int, Int, Int) {
 
 // These figures are from the program as it was before it knew of jobs.
 test "jobs change nothing unless they're rushed or read by job" {
-  in_turn = Policy { order: :arrival, limit_minutes: 10 }
+  in_turn = Policy { reading_order: :arrival, limit_minutes: 10 }
   picky = Policy {
     smallest_batch: 4,
     limit_minutes: 10,
@@ -268,8 +273,8 @@ test "jobs change nothing unless they're rushed or read by job" {
 }
 
 // The loads, the total wait and the data lost, with some of the jobs rushed as they come.
-fn hurried(scenario: Scenario, order: Order) -> (Int, Int, Int) {
-  var shift = Shift(scenario, Policy { order, smallest_batch: 3, write_mark: 85 })
+fn hurried(scenario: Scenario, reading_order: ReadingOrder) -> (Int, Int, Int) {
+  var shift = Shift(scenario, Policy { reading_order, smallest_batch: 3, write_mark: 85 })
   while not shift.is_over() {
     newest = shift.plant.queue.jobs.size
     if newest % 3 == 0 { shift.apply(:set_urgency(newest, :rushed)) }
@@ -311,7 +316,7 @@ type Move =
   | toggle(DriveId)
   | rush(u8)
   | mark_job(u8, Urgency)
-  | choose(Order, LimitMinutes, BatchSize, WriteMark, Priority)
+  | choose(ReadingOrder, LimitMinutes, BatchSize, WriteMark, Priority)
 
 fn play(edit shift: Shift, move: Move) {
   match move {
@@ -324,10 +329,10 @@ fn play(edit shift: Shift, move: Move) {
     :rush(cartridge) => shift.apply(:set_rushed(Int(cartridge % 32), true))
     :mark_job(back, urgency) =>
       shift.apply(:set_urgency(shift.plant.queue.jobs.size - Int(back % 9), urgency))
-    :choose(order, limit_minutes, smallest_batch, write_mark, priority) => {
+    :choose(reading_order, limit_minutes, smallest_batch, write_mark, priority) => {
       priorities: List<Priority> = [priority, :normal, :normal, priority]
       shift.apply(:set_policy(Policy {
-        order,
+        reading_order,
         limit_minutes,
         smallest_batch,
         write_mark,
@@ -349,7 +354,10 @@ test "whatever came before, if nobody asks for more then each job is done when i
 
 test "with every job on hold, each is still done when it was expected" {
   set_time_limit(120s)
-  var shift = Shift(each(Scenario.all), Policy { order: each(Order.grouped, Order.by_job) })
+  var shift = Shift(each(Scenario.all), Policy {
+    reading_order: each(ReadingOrder.grouped, ReadingOrder.by_job),
+  })
+
   shift.advance(each(0, 1500))
   for number in 1..=shift.plant.queue.jobs.size { shift.apply(:set_urgency(number, :held)) }
   expect not forecast.of(shift.plant, shift.upcoming).has(:after_shift)
@@ -378,13 +386,13 @@ fn check_promises(take shift: Shift) {
 // been made and none is in the queue.
 test "in a whole shift, a job is done from the second that its last request is answered" {
   set_time_limit(120s)
-  (scenario, order) = (each(Scenario.all), each(Order.all))
+  (scenario, reading_order) = (each(Scenario.all), each(ReadingOrder.all))
   var visits = Map<Int, List<Request>>(), done_at = Map<Int, Int>()
   for arrival in scenario.arrivals() {
     if arrival.input is :ask(request) { visits.get_or_insert(request.visit.id, []).push(request) }
   }
 
-  var shift = Shift(scenario, Policy { order })
+  var shift = Shift(scenario, Policy { reading_order })
   while not shift.is_over() {
     shift.advance(1)
     now = shift.plant.now
