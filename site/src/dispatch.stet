@@ -159,31 +159,40 @@ fn gives_way_before(plant: Plant, first: DriveId, second: DriveId) -> Bool {
   (demand(plant, first), first) < (demand(plant, second), second)
 }
 
-// An overdue cartridge outranks the rest, and then only its longest wait counts, so that newer
-// requests can't tip the choice. The rest go by whether a rushed job is waiting, and then by how
-// many requests are.
-fn demand(plant: Plant, id: DriveId) -> (Bool, Bool, Int) {
+// How much a reader's cartridge is wanted, compared a field at a time. One with an overdue request
+// has only `overdue_wait`, its longest wait in seconds, so that newer requests can't tip the choice.
+// Any other has only the last two.
+data Demand { overdue_wait: Int = 0, has_rushed_job: Bool = false, requests: Int = 0 }
+
+Demand is Ordered
+
+fn demand(plant: Plant, id: DriveId) -> Demand {
   claim every request in plant.queue.requests {
     if rules.is_for(plant, id, request) and rules.is_past_limit(plant, request) {
-      result.0 and not result.1 and result.2 >= plant.now - request.asked_at
+      result.overdue_wait >= plant.now - request.asked_at
     }
   }
 
-  claim if result.0 {
+  claim if result.overdue_wait > 0 {
     any request in plant.queue.requests {
       rules.is_for(plant, id, request)
         and rules.is_past_limit(plant, request)
-        and result.2 == plant.now - request.asked_at
+        and result == Demand { overdue_wait: plant.now - request.asked_at }
     }
   } else {
-    result.1 == rules.serves_rushed_job(plant, id) and result.2 == rules.requests_for(plant, id)
+    result == Demand {
+      has_rushed_job: rules.serves_rushed_job(plant, id),
+      requests: rules.requests_for(plant, id),
+    }
   }
 
   cartridge = plant.cartridge_in(id)
   if plant.queue.oldest_on(cartridge) is some(oldest) and plant.situation().is_overdue(oldest) {
-    return (true, false, plant.now - oldest.asked_at)
+    return Demand { overdue_wait: plant.now - oldest.asked_at }
   }
 
-  has_rushed_job = plant.policy.heeds_preferences() and plant.queue.rushed_for_jobs().has(cartridge)
-  (false, has_rushed_job, plant.queue.waiting_on(cartridge).size)
+  has_rushed_job =
+    plant.policy.heeds_preferences() and plant.queue.job_urgencies()[cartridge] == :rushed
+  requests = plant.queue.requests.count(request => request.file.cartridge == cartridge)
+  Demand { has_rushed_job, requests }
 }

@@ -15,7 +15,7 @@ data Line {
   requests: Int,
   waited: Int,
   standing: Standing,
-  is_rushed: Bool,
+  is_cartridge_rushed: Bool,
 }
 
 Line is fields.Fields
@@ -31,7 +31,7 @@ fn lines(plant: Plant) -> List<Line> {
       requests: batch.size,
       waited: plant.now - batch.oldest.asked_at,
       standing: batch.standing(plant.policy, situation),
-      is_rushed: batch.is_rushed,
+      is_cartridge_rushed: batch.is_cartridge_rushed,
     })
   }
 
@@ -79,8 +79,8 @@ pub view LoadOrder() {
         else => <OrderButton
           verb="Rush"
           name={label(line.cartridge)}
-          is_pressed={line.is_rushed}
-          on.press={station.give(:set_rushed(line.cartridge, not line.is_rushed))}
+          is_pressed={line.is_cartridge_rushed}
+          on.press={station.give(:set_cartridge_rushed(line.cartridge, not line.is_cartridge_rushed))}
         />
       }
     }

@@ -1,9 +1,9 @@
 // Chooses which cartridge to load and which file to read. These are only proposals: a load still
 // has to get past `Queue.may_load` when the robot reaches the drive.
 import ./catalog { Cartridge, TapeFile, cartridge_count }
-import ./job { Job }
+import ./job { Job, Urgency }
 import ./policy { Policy, Priority }
-import ./queue { Queue, Request, Situation, is_called_for, is_fair_load }
+import ./queue { Queue, Request, Situation, has_unheld_job, is_fair_load }
 
 // Why a cartridge has its place in line, from the most pressing reason to the least.
 pub table Standing | title: Str {
@@ -16,14 +16,13 @@ pub table Standing | title: Str {
   held             | "On hold"
 }
 
-// The requests that one load would answer. `is_rushed` is for the cartridge's own button.
+// The requests that one load would answer.
 pub data Batch {
   cartridge: Cartridge,
   size: Int,
   oldest: Request,
-  is_rushed: Bool,
-  has_rushed_job: Bool,
-  has_only_held_jobs: Bool,
+  is_cartridge_rushed: Bool,
+  job_urgency: Urgency,
 }
 
 // No job that isn't held wants the cartridge, and nothing about it outranks a hold.
@@ -35,10 +34,11 @@ pub spec fn is_on_hold(
 ) -> Bool {
   policy.reading_order != :arrival
     and situation.coming != cartridge
-    and not is_called_for(queue.jobs, cartridge)
+    and not has_unheld_job(queue.jobs, cartridge)
     and every request in queue.requests {
       request.file.cartridge != cartridge
-        or (not request.is_rushed and situation.now <= request.asked_at + situation.waiting_limit)
+        or (not request.is_cartridge_rushed
+          and situation.now <= request.asked_at + situation.waiting_limit)
     }
 }
 
@@ -101,11 +101,10 @@ spec fn describes(batch: Batch, requests: [Request], jobs: [Job]) -> Bool {
     and every request in requests {
       request.file.cartridge != batch.cartridge or batch.oldest.asked_at <= request.asked_at
     }
-    and batch.is_rushed == (any request in requests {
-      request.file.cartridge == batch.cartridge and request.is_rushed
+    and batch.is_cartridge_rushed == (any request in requests {
+      request.file.cartridge == batch.cartridge and request.is_cartridge_rushed
     })
-    and batch.has_only_held_jobs == (not is_called_for(jobs, batch.cartridge))
-    and not (batch.has_rushed_job and batch.has_only_held_jobs)
+    and (batch.job_urgency == :held) == (not has_unheld_job(jobs, batch.cartridge))
 }
 
 fn group_by_cartridge(queue: Queue) -> List<Batch> {
@@ -114,7 +113,7 @@ fn group_by_cartridge(queue: Queue) -> List<Batch> {
     any batch in result { batch.cartridge == request.file.cartridge }
   }
 
-  (rushed_for_jobs, called_for) = (queue.rushed_for_jobs(), queue.called_for())
+  job_urgencies = queue.job_urgencies()
   var batches = Map<Cartridge, Batch>()
   for at, request in queue.requests {
     invariant every seen in queue.requests[..at] { batches.has(seen.file.cartridge) }
@@ -127,13 +126,12 @@ fn group_by_cartridge(queue: Queue) -> List<Batch> {
       cartridge,
       size: 0,
       oldest: request,
-      is_rushed: false,
-      has_rushed_job: rushed_for_jobs.has(cartridge),
-      has_only_held_jobs: not called_for[cartridge],
+      is_cartridge_rushed: false,
+      job_urgency: job_urgencies[cartridge],
     })
 
     batch.size += 1
-    if request.is_rushed { batch.is_rushed = true }
+    if request.is_cartridge_rushed { batch.is_cartridge_rushed = true }
   }
 
   batches.values()
@@ -143,8 +141,8 @@ pub fn Batch.standing(self, policy: Policy, situation: Situation) -> Standing {
   // This outranks a hold too, since no newer request may be loaded ahead of an overdue one.
   if situation.is_overdue(@oldest) { return :overdue }
   if not policy.heeds_preferences() { return :ready }
-  if @is_rushed or @has_rushed_job { return :rushed }
-  if @has_only_held_jobs and situation.coming != @cartridge { return :held }
+  if @is_cartridge_rushed or @job_urgency == :rushed { return :rushed }
+  if @job_urgency == :held and situation.coming != @cartridge { return :held }
 
   // A small batch waits for company, but leaves half of the limit for getting a drive.
   has_time = (situation.now - @oldest.asked_at) * 2 < situation.waiting_limit

@@ -25,7 +25,7 @@ test "priority beats size, a rush beats priority, and the limit beats them all" 
   var queue = mixed_queue()
   policy = Policy { priorities: [:normal, :high, :low, :normal] }
   expect line(queue, policy, 60) == [8, 0, 16]
-  queue.set_rushed(16, true)
+  queue.set_cartridge_rushed(16, true)
   expect line(queue, policy, 60) == [16, 8, 0]
   expect line(queue, policy, 1201) == [0, 16, 8]
   expect line(queue, policy, 5000) == [0, 8, 16]
@@ -49,12 +49,12 @@ test "a rushed job rushes each cartridge that it's waiting for, for just as long
 
 test "a job's rush and its cartridge's are separate" {
   var queue = mixed_queue()
-  queue.set_rushed(8, true)
+  queue.set_cartridge_rushed(8, true)
   expect queue.jobs[1].urgency == :usual
   queue.set_urgency(2, :rushed)
-  queue.set_rushed(8, false)
+  queue.set_cartridge_rushed(8, false)
   expect line(queue, Policy {}, 60) == [8, 16, 0]
-  queue.set_rushed(8, true)
+  queue.set_cartridge_rushed(8, true)
   queue.set_urgency(2, :usual)
   expect line(queue, Policy {}, 60) == [8, 16, 0]
 }
@@ -87,7 +87,7 @@ test "by job keeps to the statuses, and takes the overdue and the rushed by age"
   expect line(queue, Policy { ..policy, priorities: [:normal, :low, :normal, :normal] }, 60)
     == [2, 0, 1, 8]
   expect line(queue, policy, 5000) == [0, 1, 2, 8]
-  for cartridge in [8, 1] { queue.set_rushed(cartridge, true) }
+  for cartridge in [8, 1] { queue.set_cartridge_rushed(cartridge, true) }
   expect line(queue, policy, 60) == [1, 8, 2, 0]
 }
 
@@ -128,7 +128,7 @@ test "a cartridge that anyone else wants is ranked with its held requests counte
 test "a hold gives way to the cartridge's own rush, to first come, and to the limit" {
   var queue = queue_of_jobs([[0, 1], [8]])
   queue.set_urgency(1, :held)
-  queue.set_rushed(1, true)
+  queue.set_cartridge_rushed(1, true)
   expect standings(queue, Policy {}, at_time(1200)) == [(1, :rushed), (8, :ready), (0, :held)]
   expect standings(queue, Policy {}, at_time(1201)) == [(0, :overdue), (1, :overdue), (8, :ready)]
   expect standings(queue, Policy { reading_order: :arrival }, at_time(60))

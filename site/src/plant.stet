@@ -22,7 +22,7 @@ pub type Input =
   | record(RunSize)
   | set_policy(Policy)
   | set_enabled(DriveId, Bool)
-  | set_rushed(Cartridge, Bool)
+  | set_cartridge_rushed(Cartridge, Bool)
   | set_urgency(job_number: Int, Urgency)
 
 pub type Plant {
@@ -80,7 +80,7 @@ pub fn Plant.apply(edit self, input: Input) {
     :ask(request) => @queue.add(request)
     :record(size) => @record(size)
     :set_policy(policy) => @policy = policy
-    :set_rushed(cartridge, is_rushed) => @queue.set_rushed(cartridge, is_rushed)
+    :set_cartridge_rushed(cartridge, is_rushed) => @queue.set_cartridge_rushed(cartridge, is_rushed)
     :set_urgency(number, urgency) => @queue.set_urgency(number, urgency)
     :set_enabled(id, is_enabled) => {
       if @drives[id].is_enabled != is_enabled { @logbook.note(@now, :switched(id, is_enabled)) }

@@ -80,7 +80,7 @@ test "the robot turns back if an older request passes the limit while it's on it
   var plant = with_one_drive(policy: Policy { limit_minutes: 5 })
   plant.apply(:ask(request(0, 1, at: -295)))
   plant.apply(:ask(request(8, 1)))
-  plant.apply(:set_rushed(8, true))
+  plant.apply(:set_cartridge_rushed(8, true))
   run_until(edit plant, it => it.library.gripper == 8)
   run(edit plant, 600)
   expect refusals(plant) == [:older_request] and loads(plant) == [0, 8]
@@ -111,9 +111,9 @@ test "a request waits for as long as it has to, whether or not it's rushed" {
   plant.apply(:set_enabled(0, false))
   asked = request(0, 4, at: -1_000_000)
   for _ in 0..2 { plant.apply(:ask(asked)) }
-  plant.apply(:set_rushed(0, true))
+  plant.apply(:set_cartridge_rushed(0, true))
   run(edit plant, 100)
-  plant.apply(:set_rushed(0, false))
+  plant.apply(:set_cartridge_rushed(0, false))
   expect plant.queue.requests == [asked, asked]
 }
 
@@ -151,7 +151,7 @@ test "newer requests don't send an overdue one's cartridge away, however pressin
   // This file is behind the head, so the drive has to go back for it.
   plant.apply(:ask(request(0, 2, at: -2000)))
   for number in 1..=5 { plant.apply(:ask(request(8, number, at: -1999))) }
-  plant.apply(:set_rushed(8, true))
+  plant.apply(:set_cartridge_rushed(8, true))
   run_until(edit plant, it => it.queue.requests.is_empty())
   expect loads(plant) == [0, 8]
 }
@@ -302,7 +302,7 @@ test "a reader that a rushed job is waiting for gives way last, of those with no
   expect gives_way([:set_urgency(13, :rushed)], asked_at: -2000) == [8]
   expect gives_way([:set_urgency(13, :rushed), :set_policy(Policy { reading_order: :arrival })])
     == [8]
-  expect gives_way([:set_rushed(8, true)]) == [8]
+  expect gives_way([:set_cartridge_rushed(8, true)]) == [8]
 }
 
 test "held requests count as any others do when a reader has to give way" {
@@ -437,7 +437,7 @@ fn play(edit plant: Plant, move: Move) {
     :fill(runs) => record(edit plant, Int(runs % 10))
     :fill_with(size) => for _ in 0..10 { plant.apply(:record(size)) }
     :toggle(id) => plant.apply(:set_enabled(id, not plant.drives[id].is_enabled))
-    :rush(cartridge) => plant.apply(:set_rushed(Int(cartridge % 32), true))
+    :rush(cartridge) => plant.apply(:set_cartridge_rushed(Int(cartridge % 32), true))
     :mark_job(number, urgency) => if not plant.queue.jobs.is_empty() {
       plant.apply(:set_urgency(Int(number) % plant.queue.jobs.size + 1, urgency))
     }

@@ -11,7 +11,10 @@ pub data Request {
   physicist: Text,
   asked_at: Int,
   visit: Visit = lone_visit,
-  is_rushed: Bool = false,
+
+  // This is the cartridge's own Rush, which ends with the requests that it was pressed for. A job's
+  // Rush is in its `urgency`.
+  is_cartridge_rushed: Bool = false,
 }
 
 pub type Queue {
@@ -93,9 +96,9 @@ pub spec fn copies(requests: [Request], request: Request) -> Int {
   requests.count(other => other == request)
 }
 
-pub spec fn differ_only_in_rush(was: [Request], now: [Request]) -> Bool {
+pub spec fn differ_only_in_cartridge_rush(was: [Request], now: [Request]) -> Bool {
   now.size == was.size and every at, request in was {
-    now[at] == Request { ..request, is_rushed: now[at].is_rushed }
+    now[at] == Request { ..request, is_cartridge_rushed: now[at].is_cartridge_rushed }
   }
 }
 
@@ -117,43 +120,38 @@ pub fn Queue.waiting_on(self, cartridge: Cartridge) -> List<Request> {
   @requests.filter(request => request.file.cartridge == cartridge)
 }
 
-// The cartridges that some rushed job is waiting for.
-pub fn Queue.rushed_for_jobs(self) -> List<Cartridge> {
-  claim every cartridge: Cartridge { result.has(cartridge) == is_rushed_for(@jobs, cartridge) }
-
-  var found = List<Cartridge>()
-  for job in @jobs {
-    if job.urgency == :rushed { found.append(job.cartridges()) }
+// For each cartridge, the urgency of the most pressing job that's waiting for it. So it's rushed if
+// any of those jobs is, and held only if they all are.
+pub fn Queue.job_urgencies(self) -> List<Urgency> {
+  claim result.size == cartridge_count
+  claim every cartridge: Cartridge {
+    (result[cartridge] == :rushed) == has_rushed_job(@jobs, cartridge)
+      and (result[cartridge] == :held) == (not has_unheld_job(@jobs, cartridge))
   }
 
-  found
+  var urgencies = List.filled(cartridge_count, Urgency.held)
+  for job in @jobs {
+    if job.urgency == :held { continue }
+    for file in job.wanted {
+      if urgencies[file.cartridge] != :rushed { urgencies[file.cartridge] = job.urgency }
+    }
+  }
+
+  urgencies
 }
 
-pub spec fn is_rushed_for(jobs: [Job], cartridge: Cartridge) -> Bool {
+// Some job that's rushed is waiting for the cartridge.
+pub spec fn has_rushed_job(jobs: [Job], cartridge: Cartridge) -> Bool {
   any job in jobs {
     job.urgency == :rushed and any file in job.wanted { file.cartridge == cartridge }
   }
 }
 
 // Some job that isn't on hold is waiting for the cartridge.
-pub spec fn is_called_for(jobs: [Job], cartridge: Cartridge) -> Bool {
+pub spec fn has_unheld_job(jobs: [Job], cartridge: Cartridge) -> Bool {
   any job in jobs {
     job.urgency != :held and any file in job.wanted { file.cartridge == cartridge }
   }
-}
-
-// This has an answer for each cartridge.
-pub fn Queue.called_for(self) -> List<Bool> {
-  claim result.size == cartridge_count
-  claim every cartridge: Cartridge { result[cartridge] == is_called_for(@jobs, cartridge) }
-
-  var found = List.filled(cartridge_count, false)
-  for job in @jobs {
-    if job.urgency == :held { continue }
-    for file in job.wanted { found[file.cartridge] = true }
-  }
-
-  found
 }
 
 pub fn Queue.add(edit self, request: Request) {
@@ -194,11 +192,11 @@ pub fn Queue.deliver(edit self, file: TapeFile, now: Int) -> List<Request> {
   answered
 }
 
-pub fn Queue.set_rushed(edit self, cartridge: Cartridge, is_rushed: Bool) {
-  claim differ_only_in_rush(old @requests, @requests) and @jobs == old @jobs
+pub fn Queue.set_cartridge_rushed(edit self, cartridge: Cartridge, is_rushed: Bool) {
+  claim differ_only_in_cartridge_rush(old @requests, @requests) and @jobs == old @jobs
 
   for edit request in @requests {
-    if request.file.cartridge == cartridge { request.is_rushed = is_rushed }
+    if request.file.cartridge == cartridge { request.is_cartridge_rushed = is_rushed }
   }
 }
 

@@ -7,7 +7,7 @@ import ./catalog {
 import ./drive { Drive }
 import ./plant { Input, Plant }
 import ./policy { Policy }
-import ./queue { Request, copies, differ_only_in_rush, is_called_for, is_rushed_for }
+import ./queue { Request, copies, differ_only_in_cartridge_rush, has_unheld_job, has_rushed_job }
 
 part proofs/rules
 
@@ -47,7 +47,7 @@ pub spec fn is_lawful_order(before: Plant, input: Input, after: Plant) -> Bool {
     // None takes a request out of the queue, or changes when it was asked.
     and match input {
       :ask(request) => is_permutation(after.queue.requests, before.queue.requests + [request])
-      :set_rushed(_, _) => differ_only_in_rush(before.queue.requests, after.queue.requests)
+      :set_cartridge_rushed(_, _) => differ_only_in_cartridge_rush(before.queue.requests, after.queue.requests)
       else => after.queue.requests == before.queue.requests
     }
     // None finishes a job, or changes when it began or was done. Only the order for an open job
@@ -260,9 +260,9 @@ pub spec fn respects_holds(before: Plant, after: Plant) -> Bool {
 // past the limit.
 pub spec fn is_worth_fetching(plant: Plant, cartridge: Cartridge) -> Bool {
   plant.policy.reading_order == :arrival
-    or is_called_for(plant.queue.jobs, cartridge)
+    or has_unheld_job(plant.queue.jobs, cartridge)
     or any request in plant.queue.requests {
-      request.file.cartridge == cartridge and (request.is_rushed or is_past_limit(plant, request))
+      request.file.cartridge == cartridge and (request.is_cartridge_rushed or is_past_limit(plant, request))
     }
 }
 
@@ -409,7 +409,7 @@ pub spec fn is_more_overdue(plant: Plant, id: DriveId, other: DriveId) -> Bool {
 pub spec fn serves_rushed_job(plant: Plant, id: DriveId) -> Bool {
   plant.policy.reading_order != :arrival
     and plant.library.drives[id] is some(cartridge)
-    and is_rushed_for(plant.queue.jobs, cartridge)
+    and has_rushed_job(plant.queue.jobs, cartridge)
 }
 
 pub spec fn requests_for(plant: Plant, id: DriveId) -> Int {

@@ -246,7 +246,7 @@ test "first come, first served takes no notice of rushed or held jobs" {
 fn troubled(scenario: Scenario, policy: Policy) -> (Int, Int, Int) {
   var shift = Shift(scenario, policy)
   shift.advance(700)
-  shift.apply(:set_rushed(13, true))
+  shift.apply(:set_cartridge_rushed(13, true))
   shift.apply(:set_enabled(2, false))
   shift.advance(2000)
   shift.apply(:set_enabled(2, true))
@@ -326,7 +326,7 @@ fn play(edit shift: Shift, move: Move) {
       shift.apply(:ask(helpers.request(Int(cartridge % 32), file, at: now)))
     }
     :toggle(id) => shift.apply(:set_enabled(id, not shift.plant.drives[id].is_enabled))
-    :rush(cartridge) => shift.apply(:set_rushed(Int(cartridge % 32), true))
+    :rush(cartridge) => shift.apply(:set_cartridge_rushed(Int(cartridge % 32), true))
     :mark_job(back, urgency) =>
       shift.apply(:set_urgency(shift.plant.queue.jobs.size - Int(back % 9), urgency))
     :choose(reading_order, limit_minutes, smallest_batch, write_mark, priority) => {
