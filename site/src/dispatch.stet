@@ -61,7 +61,7 @@ pub fn next_step(plant: Plant, id: DriveId) -> Step {
   // A drive doesn't sit on a cartridge that's wanted, or give one up without a fair reason.
   claim if result is not :begin(_, _) and plant.drives[id].phase == :ready {
     every request in plant.queue.requests {
-      if plant.library.drives[id] == request.file.cartridge {
+      if rules.is_for(plant, id, request) {
         (result == :release and rules.yields_to_older(plant, plant, request))
           or (result == :give_way and rules.yields_to_writing(plant, plant, request))
       }
@@ -160,15 +160,15 @@ fn gives_way_before(plant: Plant, first: DriveId, second: DriveId) -> Bool {
 }
 
 // How much a reader's cartridge is wanted, compared a field at a time. One with an overdue request
-// has only `overdue_wait`, its longest wait in seconds, so that newer requests can't tip the choice.
-// Any other has only the last two.
+// has only `overdue_wait`, its longest wait in seconds, so that newer requests can't tip the
+// choice. Any other has only the last two.
 data Demand { overdue_wait: Int = 0, has_rushed_job: Bool = false, requests: Int = 0 }
 
 Demand is Ordered
 
 fn demand(plant: Plant, id: DriveId) -> Demand {
   claim every request in plant.queue.requests {
-    if rules.is_for(plant, id, request) and rules.is_past_limit(plant, request) {
+    if rules.is_for(plant, id, request) and rules.is_overdue(plant, request) {
       result.overdue_wait >= plant.now - request.asked_at
     }
   }
@@ -176,7 +176,7 @@ fn demand(plant: Plant, id: DriveId) -> Demand {
   claim if result.overdue_wait > 0 {
     any request in plant.queue.requests {
       rules.is_for(plant, id, request)
-        and rules.is_past_limit(plant, request)
+        and rules.is_overdue(plant, request)
         and result == Demand { overdue_wait: plant.now - request.asked_at }
     }
   } else {

@@ -80,7 +80,9 @@ pub view LoadOrder() {
           verb="Rush"
           name={label(line.cartridge)}
           is_pressed={line.is_cartridge_rushed}
-          on.press={station.give(:set_cartridge_rushed(line.cartridge, not line.is_cartridge_rushed))}
+          on.press={station.give(
+            :set_cartridge_rushed(line.cartridge, not line.is_cartridge_rushed)
+          )}
         />
       }
     }

@@ -74,7 +74,7 @@ pub type Plant {
 pub fn Plant.new() -> Plant { Plant {} }
 
 pub fn Plant.apply(edit self, input: Input) {
-  claim rules.is_lawful_order(old self, input, self)
+  claim rules.is_lawful_input(old self, input, self)
 
   match input {
     :ask(request) => @queue.add(request)
@@ -125,7 +125,7 @@ pub fn Plant.situation(self) -> Situation {
   // Each writer is counted once, so none seems to be missing when it isn't.
   claim result.mounted.count(cartridge => cartridge >= archive_count)
     == range_list(0, drive_count)
-      .count(id => rules.is_spare(self, id) and rules.is_keeping(@drives[id]))
+      .count(id => rules.is_spare(self, id) and rules.is_working(@drives[id]))
 
   var mounted = List<Cartridge>()
   for id in 0..drive_count {

@@ -31,7 +31,7 @@ pub spec fn is_lawful_second(before: Plant, after: Plant) -> Bool {
     and has_same_orders(before, after)
 }
 
-pub spec fn is_lawful_order(before: Plant, input: Input, after: Plant) -> Bool {
+pub spec fn is_lawful_input(before: Plant, input: Input, after: Plant) -> Bool {
   // No order moves a cartridge, writes to a tape or takes anything out of the buffer.
   identical(after.library, before.library)
     and identical(after.buffer.tapes, before.buffer.tapes)
@@ -47,7 +47,8 @@ pub spec fn is_lawful_order(before: Plant, input: Input, after: Plant) -> Bool {
     // None takes a request out of the queue, or changes when it was asked.
     and match input {
       :ask(request) => is_permutation(after.queue.requests, before.queue.requests + [request])
-      :set_cartridge_rushed(_, _) => differ_only_in_cartridge_rush(before.queue.requests, after.queue.requests)
+      :set_cartridge_rushed(_, _) =>
+        differ_only_in_cartridge_rush(before.queue.requests, after.queue.requests)
       else => after.queue.requests == before.queue.requests
     }
     // None finishes a job, or changes when it began or was done. Only the order for an open job
@@ -79,7 +80,7 @@ pub spec fn is_lawful_order(before: Plant, input: Input, after: Plant) -> Bool {
 }
 
 // These are the states that the plant has been in, and each came from the one before it by a
-// lawful second or a lawful order.
+// lawful second or a lawful input.
 pub spec fn is_history_of(states: [Plant], plant: Plant) -> Bool {
   states.last() == plant and every at in 1..states.size { follows(states[at - 1], states[at]) }
 }
@@ -105,7 +106,7 @@ pub spec fn seconds_under(states: [Plant], policy: Policy) -> Int {
 
 pub spec fn follows(before: Plant, after: Plant) -> Bool {
   opaque
-  is_lawful_second(before, after) or any input: Input { is_lawful_order(before, input, after) }
+  is_lawful_second(before, after) or any input: Input { is_lawful_input(before, input, after) }
 }
 
 // Only the operator changes the policy or switches a drive.
@@ -207,19 +208,20 @@ pub spec fn reads_at_most(was: Drive, now: Drive, gigabytes: Int) -> Bool {
   }
 }
 
-// The drive has a cartridge, and is keeping it to work on.
-pub spec fn is_keeping(drive: Drive) -> Bool {
+// The drive has a cartridge, and is keeping it to work on. The code has its own `Drive.is_working`.
+pub spec fn is_working(drive: Drive) -> Bool {
   drive.is_enabled and drive.phase is :threading(_) | :ready | :winding(_, _) | :moving(_)
 }
 
 // The cartridge is in a drive, and is staying there.
 pub spec fn is_mounted(plant: Plant, cartridge: Cartridge) -> Bool {
   any id: DriveId {
-    plant.library.drives[id] == cartridge and is_keeping(plant.drives[id])
+    plant.library.drives[id] == cartridge and is_working(plant.drives[id])
   }
 }
 
-pub spec fn is_past_limit(plant: Plant, request: Request) -> Bool {
+// The request has waited longer than the limit. The code has its own `Situation.is_overdue`.
+pub spec fn is_overdue(plant: Plant, request: Request) -> Bool {
   plant.now > request.asked_at + plant.policy.limit_minutes * 60
 }
 
@@ -228,9 +230,9 @@ pub spec fn loads_fairly(before: Plant, after: Plant) -> Bool {
   every id: DriveId {
     (was, now) = (before.drives[id], after.drives[id])
     if after.library.drives[id] is some(cartridge)
-        and (before.library.drives[id] != cartridge or (is_keeping(now) and not is_keeping(was))) {
+        and (before.library.drives[id] != cartridge or (is_working(now) and not is_working(was))) {
       was.is_enabled
-        and is_keeping(now)
+        and is_working(now)
         and (cartridge >= archive_count or has_waited_longest(before, cartridge))
     }
   }
@@ -240,7 +242,7 @@ pub spec fn loads_fairly(before: Plant, after: Plant) -> Bool {
 pub spec fn has_waited_longest(plant: Plant, cartridge: Cartridge) -> Bool {
   any cause in plant.queue.requests {
     cause.file.cartridge == cartridge and every other in plant.queue.requests {
-      if other.asked_at < cause.asked_at and is_past_limit(plant, other) {
+      if other.asked_at < cause.asked_at and is_overdue(plant, other) {
         is_mounted(plant, other.file.cartridge)
       }
     }
@@ -262,7 +264,8 @@ pub spec fn is_worth_fetching(plant: Plant, cartridge: Cartridge) -> Bool {
   plant.policy.reading_order == :arrival
     or has_unheld_job(plant.queue.jobs, cartridge)
     or any request in plant.queue.requests {
-      request.file.cartridge == cartridge and (request.is_cartridge_rushed or is_past_limit(plant, request))
+      request.file.cartridge == cartridge
+        and (request.is_cartridge_rushed or is_overdue(plant, request))
     }
 }
 
@@ -270,7 +273,7 @@ pub spec fn is_worth_fetching(plant: Plant, cartridge: Cartridge) -> Bool {
 pub spec fn owes_load(plant: Plant) -> Bool {
   (any drive in plant.drives { drive.is_enabled and drive.phase == :empty })
     and any request in plant.queue.requests {
-      is_past_limit(plant, request)
+      is_overdue(plant, request)
         and plant.library.is_shelved(request.file.cartridge)
         and has_waited_longest(plant, request.file.cartridge)
     }
@@ -279,9 +282,9 @@ pub spec fn owes_load(plant: Plant) -> Bool {
 // A newer request is never why a cartridge is sent away while someone still wants it.
 pub spec fn sends_away_fairly(before: Plant, after: Plant) -> Bool {
   every id: DriveId {
-    if is_keeping(before.drives[id]) and not is_keeping(after.drives[id]) {
+    if is_working(before.drives[id]) and not is_working(after.drives[id]) {
       every request in before.queue.requests {
-        if before.library.drives[id] == request.file.cartridge {
+        if is_for(before, id, request) {
           yields_to_older(before, after, request) or yields_to_writing(before, after, request)
         }
       }
@@ -298,18 +301,23 @@ pub spec fn yields_to_older(before: Plant, after: Plant, request: Request) -> Bo
   }
 }
 
-// The buffer wants more drives than the readers have left it, and has a tape for one more. If the
-// request is past the limit, each cartridge that goes on being read has one that's at least as old.
-// Those that haven't don't count as going on if the buffer needs all of their drives as well.
+// The buffer would be short of a drive even if it had all of those that should go to it before this
+// request's does.
 pub spec fn yields_to_writing(before: Plant, after: Plant, request: Request) -> Bool {
-  newer = range_list(0, drive_count).count(id => is_newer_reader(before, after, id, request))
-  min(after.writers_wanted, usable_tapes(before)) > spare_drives(before, after) + newer
+  min(after.writers_wanted, usable_tapes(before)) > drives_that_go_first(before, after, request)
 }
 
-// The request is past the limit, and the drive is left with a cartridge that has none as old.
-pub spec fn is_newer_reader(before: Plant, after: Plant, id: Int, request: Request) -> Bool {
+// Those are the drives that did no reading, and the readers that the request outranks.
+pub spec fn drives_that_go_first(before: Plant, after: Plant, request: Request) -> Int {
+  range_list(0, drive_count).count(
+    id => (is_spare(before, id) and is_spare(after, id)) or outranks(before, after, request, id)
+  )
+}
+
+// The request is overdue, and the drive goes on reading a cartridge that has only newer ones.
+pub spec fn outranks(before: Plant, after: Plant, request: Request, id: Int) -> Bool {
   0 <= id < drive_count
-    and is_past_limit(before, request)
+    and is_overdue(before, request)
     and is_reader(after, id)
     and every other in before.queue.requests {
       not is_for(after, id, other) or other.asked_at > request.asked_at
@@ -382,7 +390,7 @@ pub spec fn is_reader_before(plant: Plant, first: Int, second: DriveId) -> Bool 
   if is_more_overdue(plant, first, second) { return false }
   if is_more_overdue(plant, second, first) { return true }
   if any request in plant.queue.requests {
-    is_for(plant, first, request) and is_past_limit(plant, request)
+    is_for(plant, first, request) and is_overdue(plant, request)
   } {
     return first < second
   }
@@ -399,7 +407,7 @@ pub spec fn is_reader_before(plant: Plant, first: Int, second: DriveId) -> Bool 
 pub spec fn is_more_overdue(plant: Plant, id: DriveId, other: DriveId) -> Bool {
   any request in plant.queue.requests {
     is_for(plant, id, request)
-      and is_past_limit(plant, request)
+      and is_overdue(plant, request)
       and every rival in plant.queue.requests {
         not is_for(plant, other, rival) or request.asked_at < rival.asked_at
       }
@@ -417,6 +425,7 @@ pub spec fn requests_for(plant: Plant, id: DriveId) -> Int {
   plant.queue.requests.count(request => request.file.cartridge == cartridge)
 }
 
+// The request is for the cartridge that's in the drive.
 pub spec fn is_for(plant: Plant, id: DriveId, request: Request) -> Bool {
   plant.library.drives[id] == request.file.cartridge
 }
@@ -440,7 +449,7 @@ pub spec fn is_spare(plant: Plant, id: Int) -> Bool {
 }
 
 pub spec fn is_reader(plant: Plant, id: DriveId) -> Bool {
-  is_keeping(plant.drives[id])
+  is_working(plant.drives[id])
     and plant.library.drives[id] is some(cartridge)
     and cartridge < archive_count
 }

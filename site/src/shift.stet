@@ -3,7 +3,7 @@
 import ./forecast { applied, left_alone, ticked, with_runs }
 import ./plant { Input, Plant }
 import ./policy { Policy }
-import ./rules { carries_on, has_same_orders, is_history_of, is_lawful_order }
+import ./rules { carries_on, has_same_orders, is_history_of, is_lawful_input }
 import ./scenario { Arrival, Scenario, shift_seconds }
 
 const sample_seconds = 20
@@ -63,7 +63,7 @@ pub fn Shift.is_worth_keeping(self) -> Bool {
 }
 
 pub fn Shift.apply(edit self, input: Input) {
-  claim is_lawful_order(old @plant, input, @plant)
+  claim is_lawful_input(old @plant, input, @plant)
   claim identical(@plant, applied(old @plant, input))
 
   @plant.apply(input)

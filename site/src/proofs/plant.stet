@@ -49,8 +49,8 @@ spec fn drives_ran(before: Plant, after: Plant, first: Int, end: Int) -> Bool {
       (was, now) = (before.drives[id], drives[id])
       rules.reads_at_most(was, now, 1)
         and now.is_enabled == was.is_enabled
-        and (rules.is_keeping(was) or not rules.is_keeping(now))
-        and (was.phase is not :threading(_) or rules.is_keeping(now))
+        and (rules.is_working(was) or not rules.is_working(now))
+        and (was.phase is not :threading(_) or rules.is_working(now))
     }
     and rules.sends_away_fairly(before, after)
     and rules.leaves_drives_to_buffer(before, after)
@@ -77,7 +77,7 @@ proof fn one_more_turn(start: Plant, before: Plant, after: Plant, id: DriveId) {
   claim drives_ran(start, after, 0, id + 1)
 
   prove every request in start.queue.requests {
-    if start.library.drives[id] == request.file.cartridge { before.queue.requests.has(request) }
+    if rules.is_for(start, id, request) { before.queue.requests.has(request) }
   } by {
     prove copies(start.queue.requests, request) > 0
   }
@@ -101,7 +101,7 @@ proof fn reasons_last(before: Plant, after: Plant, from: Plant, to: Plant) {
   }
 
   require every id: DriveId {
-    rules.is_keeping(to.drives[id]) or not rules.is_keeping(after.drives[id])
+    rules.is_working(to.drives[id]) or not rules.is_working(after.drives[id])
   }
 
   require every id: DriveId {
@@ -124,9 +124,7 @@ proof fn reasons_last(before: Plant, after: Plant, from: Plant, to: Plant) {
   prove rules.spare_drives(before, after) <= rules.spare_drives(from, to)
   prove every request: Request {
     every id: DriveId {
-      if rules.is_newer_reader(before, after, id, request) {
-        rules.is_newer_reader(from, to, id, request)
-      }
+      if rules.outranks(before, after, request, id) { rules.outranks(from, to, request, id) }
     }
   }
 }
