@@ -145,7 +145,7 @@ fn drives_short(plant: Plant) -> Int {
   needed = min(plant.writers_wanted, plant.buffer.usable_tapes())
   free = plant.drives.count(drive => drive.is_enabled and not drive.is_working())
   prove needed == rules.drives_needed(plant)
-  prove writer_count(plant) + free == rules.spare_drives(plant, plant)
+  prove writer_count(plant) + free == rules.spare_drives(plant)
   max(0, needed - writer_count(plant) - free)
 }
 

@@ -4,6 +4,7 @@ import ./catalog { Cartridge, TapeFile, cartridge_count }
 import ./job { Job, Urgency }
 import ./policy { Policy, Priority }
 import ./queue { Queue, Request, Situation, has_unheld_job, is_fair_load }
+import ./rules
 
 // Why a cartridge has its place in line, from the most pressing reason to the least.
 pub table Standing | title: Str {
@@ -25,23 +26,6 @@ pub data Batch {
   job_urgency: Urgency,
 }
 
-// No job that isn't held wants the cartridge, and nothing about it outranks a hold.
-pub spec fn is_on_hold(
-  queue: Queue,
-  policy: Policy,
-  situation: Situation,
-  cartridge: Cartridge,
-) -> Bool {
-  policy.reading_order != :arrival
-    and situation.coming != cartridge
-    and not has_unheld_job(queue.jobs, cartridge)
-    and every request in queue.requests {
-      request.file.cartridge != cartridge
-        or (not request.is_cartridge_rushed
-          and situation.now <= request.asked_at + situation.waiting_limit)
-    }
-}
-
 // Every cartridge that someone is waiting for, in the order that they'd be loaded.
 pub fn ranked_batches(queue: Queue, policy: Policy, situation: Situation) -> List<Batch> {
   claim every request in queue.requests {
@@ -51,7 +35,7 @@ pub fn ranked_batches(queue: Queue, policy: Policy, situation: Situation) -> Lis
   claim every batch in result { describes(batch, queue.requests, queue.jobs) }
   claim every batch in result {
     if batch.standing(policy, situation) returns standing {
-      (standing == :held) == is_on_hold(queue, policy, situation, batch.cartridge)
+      (standing == :held) == rules.is_on_hold(queue, policy, situation, batch.cartridge)
     }
   }
 
@@ -163,7 +147,10 @@ pub fn next_batch(
   situation: Situation,
   shelved: [Cartridge?],
 ) -> Batch? {
-  claim if result is some(batch) { not is_on_hold(queue, policy, situation, batch.cartridge) }
+  claim if result is some(batch) {
+    not rules.is_on_hold(queue, policy, situation, batch.cartridge)
+  }
+
   claim if result is none {
     every request in queue.requests {
       cartridge = request.file.cartridge

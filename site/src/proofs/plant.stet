@@ -121,7 +121,6 @@ proof fn reasons_last(before: Plant, after: Plant, from: Plant, to: Plant) {
   }
 
   prove rules.usable_tapes(from) <= rules.usable_tapes(before)
-  prove rules.spare_drives(before, after) <= rules.spare_drives(from, to)
   prove every request: Request {
     every id: DriveId {
       if rules.outranks(before, after, request, id) { rules.outranks(from, to, request, id) }

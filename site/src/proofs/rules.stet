@@ -5,7 +5,7 @@ part of rules
 proof fn readers_stand_in_line(plant: Plant) {
   spec readers =
     range_list(0, drive_count).count(id => 0 <= id < drive_count and is_reader(plant, id))
-  claim readers == enabled_drives(plant) - spare_drives(plant, plant)
+  claim readers == enabled_drives(plant) - spare_drives(plant)
   claim every id: DriveId {
     if is_reader(plant, id) { 0 <= readers_before(plant, id) < readers }
   }
