@@ -1,6 +1,7 @@
 import ./catalog { tape_length }
 import ./helpers { request }
-import ./policy { BatchSize, LimitMinutes, ReadingOrder, WriteMark }
+import ./moves { Move, inputs_of, time_of }
+import ./policy { ReadingOrder }
 
 fn run(edit plant: Plant, seconds: Int) {
   for _ in 0..seconds { plant.tick() }
@@ -14,9 +15,10 @@ fn run_until(edit plant: Plant, is_done: fn(Plant) -> Bool) {
   }
 }
 
-fn with_one_drive(policy: Policy = Policy {}) -> Plant {
+// A plant with only its first few drives enabled.
+fn with_drives(count: Int, policy: Policy = Policy {}) -> Plant {
   var plant = Plant { policy }
-  for id in 1..drive_count { plant.apply(:set_enabled(id, false)) }
+  for id in count..drive_count { plant.apply(:set_enabled(id, false)) }
   plant
 }
 
@@ -63,8 +65,8 @@ test "an experiment's wait counts those who are still waiting, and is none if no
 }
 
 test "grouping loads each cartridge once, where first come, first served goes back and forth" {
-  var grouped = with_one_drive()
-  var in_turn = with_one_drive(policy: Policy { reading_order: :arrival })
+  var grouped = with_drives(1)
+  var in_turn = with_drives(1, policy: Policy { reading_order: :arrival })
   for asked in [request(0, 9), request(8, 1), request(0, 2), request(8, 5)] {
     grouped.apply(:ask(asked))
     in_turn.apply(:ask(asked))
@@ -77,7 +79,7 @@ test "grouping loads each cartridge once, where first come, first served goes ba
 }
 
 test "the robot turns back if an older request passes the limit while it's on its way" {
-  var plant = with_one_drive(policy: Policy { limit_minutes: 5 })
+  var plant = with_drives(1, policy: Policy { limit_minutes: 5 })
   plant.apply(:ask(request(0, 1, at: -295)))
   plant.apply(:ask(request(8, 1)))
   plant.apply(:set_cartridge_rushed(8, true))
@@ -107,8 +109,7 @@ test "a read that's broken off is done again in another drive" {
 }
 
 test "a request waits for as long as it has to, whether or not it's rushed" {
-  var plant = with_one_drive()
-  plant.apply(:set_enabled(0, false))
+  var plant = with_drives(0)
   asked = request(0, 4, at: -1_000_000)
   for _ in 0..2 { plant.apply(:ask(asked)) }
   plant.apply(:set_cartridge_rushed(0, true))
@@ -127,7 +128,7 @@ test "someone who asks for a file while it's being read is answered by that read
 }
 
 test "a popular cartridge can't keep the only drive from an overdue request" {
-  var plant = with_one_drive(policy: Policy { limit_minutes: 5 })
+  var plant = with_drives(1, policy: Policy { limit_minutes: 5 })
   plant.apply(:ask(request(0, 1)))
   plant.apply(:ask(request(8, 1)))
   for round in 0..60 {
@@ -144,7 +145,7 @@ test "newer requests don't send an overdue one's cartridge away, however pressin
     priorities: [:low, :high, :normal, :normal],
   }
 
-  var plant = with_one_drive(policy: policy)
+  var plant = with_drives(1, policy: policy)
   plant.apply(:ask(request(0, 9, at: -3000)))
   run_until(edit plant, it => it.activity(0) == :reading)
 
@@ -157,7 +158,7 @@ test "newer requests don't send an overdue one's cartridge away, however pressin
 }
 
 test "an older request does send an overdue one's cartridge away" {
-  var plant = with_one_drive(policy: Policy { reading_order: each(ReadingOrder.all) })
+  var plant = with_drives(1, policy: Policy { reading_order: each(ReadingOrder.all) })
   plant.apply(:ask(request(0, 9, at: -3000)))
   run_until(edit plant, it => it.activity(0) == :reading)
   plant.apply(:ask(request(0, 2, at: -2000)))
@@ -183,7 +184,7 @@ test "a held request leaves the drives empty until it passes the limit, and is t
 }
 
 test "a held request that's past the limit is loaded before a newer one, and doesn't block it" {
-  var plant = with_one_drive()
+  var plant = with_drives(1)
   plant.apply(:ask(request(0, 1, at: -1201)))
   plant.apply(:ask(request(8, 1)))
   plant.apply(:set_urgency(1, :held))
@@ -232,38 +233,34 @@ test "writing starts at the mark, and stops when the buffer is drained" {
 }
 
 test "a full cartridge is changed for a blank one" {
-  var plant = with_one_drive()
+  var plant = with_drives(1)
   record(edit plant, 30)
   run(edit plant, 2000)
   expect loads(plant) == [32, 33]
   expect plant.buffer.used(32) == 1150 and plant.buffer.used(33) == 200
 }
 
-test "the reader with the fewest requests finishes its file, and gives way to writing" {
-  var plant = Plant()
-  for id in 2..drive_count { plant.apply(:set_enabled(id, false)) }
-  for number in 1..=9 { plant.apply(:ask(request(0, number))) }
-  for number in 1..=4 { plant.apply(:ask(request(8, number))) }
-  run_until(edit plant, it => it.activity(1) == :reading)
-  record(edit plant, 12)
-  run_until(edit plant, it => it.activity(1) == :writing)
-  expect plant.queue.waiting_on(8).size == 3 and plant.library.drives[0] == 0
-  expect plant.logbook.entries.count(entry => entry.event == :gave_way(1, 8)) == 1
+// Requests for the cartridge's first few files.
+fn first_files(cartridge: Cartridge, count: Int, at: Int = 0) -> List<Request> {
+  List.filled_by(count, index => request(cartridge, index + 1, at: at))
 }
 
-test "a reader with an overdue request keeps its drive while another can give way" {
-  var plant = Plant()
-  for id in 2..drive_count { plant.apply(:set_enabled(id, false)) }
-  for number in 1..=9 { plant.apply(:ask(request(0, number))) }
-  for number in 1..=4 { plant.apply(:ask(request(8, number, at: -2000))) }
+// A plant with two drives, once the second has begun to read for these requests.
+fn with_two_readers(requests: [Request], policy: Policy = Policy {}) -> Plant {
+  var plant = with_drives(2, policy: policy)
+  for asked in requests { plant.apply(:ask(asked)) }
   run_until(edit plant, it => it.activity(1) == :reading)
+  plant
+}
+
+// Fills the buffer to its mark, and runs until a blank cartridge is in a drive.
+fn call_a_writer(edit plant: Plant) {
   record(edit plant, 12)
   run_until(edit plant, it => it.library.drives.has(32))
-  expect plant.logbook.entries.any(entry => entry.event == :gave_way(1, 0))
-  expect not plant.logbook.entries.any(entry => entry.event == :gave_way(0, 8))
 }
 
-fn given_up(plant: Plant) -> List<Cartridge> {
+// The cartridges that have given way to writing so far.
+fn displaced(plant: Plant) -> List<Cartridge> {
   plant.logbook.entries.filter_map(entry => if entry.event is :gave_way(_, cartridge) {
     cartridge
   } else {
@@ -271,57 +268,56 @@ fn given_up(plant: Plant) -> List<Cartridge> {
   })
 }
 
-test "of two overdue readers the newer gives way to writing, however many requests it has" {
-  var plant = Plant { policy: Policy { reading_order: each(ReadingOrder.all) } }
-  for id in 2..drive_count { plant.apply(:set_enabled(id, false)) }
-  for number in 1..=4 { plant.apply(:ask(request(0, number, at: -2000))) }
-  for number in 1..=each(2, 9) { plant.apply(:ask(request(8, number, at: -1999))) }
-  run_until(edit plant, it => it.activity(1) == :reading)
-  record(edit plant, 12)
-  run_until(edit plant, it => it.library.drives.has(32))
-  expect given_up(plant) == [8]
+test "the reader with the fewest requests finishes its file, and gives way to writing" {
+  var plant = with_two_readers(first_files(0, 9) + first_files(8, 4))
+  call_a_writer(edit plant)
+  run_until(edit plant, it => it.activity(1) == :writing)
+  expect plant.queue.waiting_on(8).size == 3 and plant.library.drives[0] == 0
+  expect plant.logbook.entries.count(entry => entry.event == :gave_way(1, 8)) == 1
 }
 
-// Which gives way to writing, of AR1 with nine requests and BO1 with four. Job 9 is AR1's last
-// request, and job 13 is BO1's.
-fn gives_way(orders: [Input], asked_at: Int = 0) -> List<Cartridge> {
-  var plant = Plant()
-  for id in 2..drive_count { plant.apply(:set_enabled(id, false)) }
-  for number in 1..=9 { plant.apply(:ask(request(0, number, at: asked_at))) }
-  for number in 1..=4 { plant.apply(:ask(request(8, number))) }
-  run_until(edit plant, it => it.activity(1) == :reading)
+test "a reader with an overdue request keeps its drive while another can give way" {
+  var plant = with_two_readers(first_files(0, 9) + first_files(8, 4, at: -2000))
+  call_a_writer(edit plant)
+  expect plant.logbook.entries.any(entry => entry.event == :gave_way(1, 0))
+  expect not plant.logbook.entries.any(entry => entry.event == :gave_way(0, 8))
+}
+
+test "of two overdue readers the newer gives way to writing, however many requests it has" {
+  requests = first_files(0, 4, at: -2000) + first_files(8, each(2, 9), at: -1999)
+  var plant = with_two_readers(requests, policy: Policy { reading_order: each(ReadingOrder.all) })
+  call_a_writer(edit plant)
+  expect displaced(plant) == [8]
+}
+
+// Which is displaced after these orders, of AR1 with nine requests and BO1 with four. Job 9 is
+// AR1's last request, and job 13 is BO1's.
+fn displaced_after(orders: [Input], asked_at: Int = 0) -> List<Cartridge> {
+  var plant = with_two_readers(first_files(0, 9, at: asked_at) + first_files(8, 4))
   for order in orders { plant.apply(order) }
-  record(edit plant, 12)
-  run_until(edit plant, it => it.library.drives.has(32))
-  given_up(plant)
+  call_a_writer(edit plant)
+  displaced(plant)
 }
 
 test "a reader that a rushed job is waiting for gives way last, of those with nothing overdue" {
-  expect gives_way([:set_urgency(13, :rushed)]) == [0]
-  expect gives_way([:set_urgency(13, :rushed), :set_urgency(9, :rushed)]) == [8]
-  expect gives_way([:set_urgency(13, :rushed)], asked_at: -2000) == [8]
-  expect gives_way([:set_urgency(13, :rushed), :set_policy(Policy { reading_order: :arrival })])
-    == [8]
-  expect gives_way([:set_cartridge_rushed(8, true)]) == [8]
+  rush = Input.set_urgency(13, :rushed)
+  expect displaced_after([rush]) == [0]
+  expect displaced_after([rush, :set_urgency(9, :rushed)]) == [8]
+  expect displaced_after([rush], asked_at: -2000) == [8]
+  expect displaced_after([rush, :set_policy(Policy { reading_order: :arrival })]) == [8]
+  expect displaced_after([:set_cartridge_rushed(8, true)]) == [8]
 }
 
 test "held requests count as any others do when a reader has to give way" {
-  expect gives_way(List.filled_by(9, at => Input.set_urgency(at + 1, :held))) == [8]
+  expect displaced_after(List.filled_by(9, at => Input.set_urgency(at + 1, :held))) == [8]
 }
 
 test "newer requests don't break a tie between overdue readers" {
-  var plant = Plant()
-  for id in 2..drive_count { plant.apply(:set_enabled(id, false)) }
-  for cartridge in [0, 8] {
-    for number in 1..=4 { plant.apply(:ask(request(cartridge, number, at: -2000))) }
-  }
-
-  run_until(edit plant, it => it.activity(1) == :reading)
+  var plant = with_two_readers(first_files(0, 4, at: -2000) + first_files(8, 4, at: -2000))
   popular = each(0, 8)
   for number in 5..=9 { plant.apply(:ask(request(popular, number, at: plant.now))) }
-  record(edit plant, 12)
-  run_until(edit plant, it => it.library.drives.has(32))
-  expect given_up(plant) == [0]
+  call_a_writer(edit plant)
+  expect displaced(plant) == [0]
 }
 
 test "as many readers give way as the buffer is short of, each as its own file ends" {
@@ -363,7 +359,7 @@ test "a run whose drive is disabled stays in the buffer, and is written again fr
 }
 
 test "a broken-off copy is finished where it stopped, if its cartridge is the one that comes back" {
-  var plant = with_one_drive()
+  var plant = with_drives(1)
   record(edit plant, 12)
   run_until(edit plant, it => it.buffer.used(32) == 80)
   plant.apply(:set_enabled(0, false))
@@ -377,8 +373,7 @@ test "a broken-off copy is finished where it stopped, if its cartridge is the on
 }
 
 test "with every drive disabled the buffer overflows, and the log says so once" {
-  var plant = with_one_drive()
-  plant.apply(:set_enabled(0, false))
+  var plant = with_drives(0)
   record(edit plant, 33)
   run(edit plant, 100)
   expect plant.buffer.fill == 1500 and plant.buffer.lost == 150
@@ -404,7 +399,7 @@ test "no more readers give way than there are cartridges left to write to" {
   record(edit plant, 26)
   run(edit plant, 300)
   expect plant.writers_wanted == 4 and plant.library.drives.has(47)
-  expect given_up(plant).size == 1
+  expect displaced(plant).size == 1
 }
 
 test "when the blank tape runs out, the data stays in the buffer and reading goes on" {
@@ -417,35 +412,6 @@ test "when the blank tape runs out, the data stays in the buffer and reading goe
   expect not plant.buffer.has_tape_left() and plant.buffer.fill == 1500
   plant.apply(:ask(request(0, 1, at: plant.now)))
   run_until(edit plant, it => it.queue.requests.is_empty())
-}
-
-type Move =
-  | ask_for(u8, u8)
-  | fill(u8)
-  | fill_with(RunSize)
-  | toggle(DriveId)
-  | rush(u8)
-  | mark_job(u8, Urgency)
-  | choose(ReadingOrder, LimitMinutes, BatchSize, WriteMark)
-  | pass(u8)
-
-fn play(edit plant: Plant, move: Move) {
-  match move {
-    :ask_for(cartridge, number) => {
-      plant.apply(:ask(request(Int(cartridge % 32), Int(number % 20) + 1, at: plant.now)))
-    }
-    :fill(runs) => record(edit plant, Int(runs % 10))
-    :fill_with(size) => for _ in 0..10 { plant.apply(:record(size)) }
-    :toggle(id) => plant.apply(:set_enabled(id, not plant.drives[id].is_enabled))
-    :rush(cartridge) => plant.apply(:set_cartridge_rushed(Int(cartridge % 32), true))
-    :mark_job(number, urgency) => if not plant.queue.jobs.is_empty() {
-      plant.apply(:set_urgency(Int(number) % plant.queue.jobs.size + 1, urgency))
-    }
-    :choose(reading_order, limit_minutes, smallest_batch, write_mark) => {
-      plant.apply(:set_policy(Policy { reading_order, limit_minutes, smallest_batch, write_mark }))
-    }
-    :pass(seconds) => for _ in 0..seconds { tick_and_check(edit plant) }
-  }
 }
 
 fn tick_and_check(edit plant: Plant) {
@@ -472,7 +438,11 @@ test "whatever the operator did, the work all gets done once the drives are back
 ) {
   set_time_limit(120s)
   var plant = Plant()
-  for move in moves { play(edit plant, move) }
+  for move in moves {
+    for input in inputs_of(move, plant, plant.queue.jobs.size) { plant.apply(input) }
+    for _ in 0..time_of(move) { tick_and_check(edit plant) }
+  }
+
   for id in 0..drive_count { plant.apply(:set_enabled(id, true)) }
   deadline = plant.now + 4 * 3600
   while has_work(plant) {

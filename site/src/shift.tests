@@ -1,8 +1,8 @@
-import ./catalog { DriveId, files_on, label }
+import ./catalog { files_on, label }
 import ./forecast { Expected }
-import ./helpers
 import ./job { Urgency }
-import ./policy { BatchSize, LimitMinutes, ReadingOrder, Priority, WriteMark }
+import ./moves { Move, inputs_of, time_of }
+import ./policy { ReadingOrder }
 import ./queue { Request, operator_name }
 import ./wording
 
@@ -155,22 +155,35 @@ test "an overdue request's cartridge doesn't give way to writing while newer one
   expect shift.plant.logbook.entries[seen..].any(entry => entry.event is :gave_way(_, _))
 }
 
-// The data lost, the average wait and the loads.
-fn figures(plant: Plant) -> (Int, Text, Int) {
-  (plant.buffer.lost, wording.wait(plant.waits().average()), plant.logbook.loads)
+// The total wait is in seconds, so it shows a change that the average would round away.
+data Figures { loads: Int, average_wait: Text, total_wait: Int, lost: Int }
+
+fn figures(plant: Plant) -> Figures {
+  Figures {
+    loads: plant.logbook.loads,
+    average_wait: wording.wait(plant.waits().average()),
+    total_wait: plant.waits().total,
+    lost: plant.buffer.lost,
+  }
 }
 
 test "the usual orders give each scenario its known losses, waits and loads" {
   shifts = Scenario.all.map(scenario => played(scenario))
-  expect shifts.map(shift => figures(shift.plant))
-    == [(0, "7m 58s", 120), (0, "19m 00s", 108), (0, "13m 17s", 101)]
-  expect shifts.map(shift => figures(shift.rival))
-    == [(0, "19m 18s", 137), (0, "47m 02s", 154), (0, "31m 17s", 116)]
+  expect shifts.map(shift => figures(shift.plant)) is [
+    Figures { loads: 120, average_wait: "7m 58s", lost: 0, .. },
+    Figures { loads: 108, average_wait: "19m 00s", lost: 0, .. },
+    Figures { loads: 101, average_wait: "13m 17s", lost: 0, .. },
+  ]
+  expect shifts.map(shift => figures(shift.rival)) is [
+    Figures { loads: 137, average_wait: "19m 18s", lost: 0, .. },
+    Figures { loads: 154, average_wait: "47m 02s", lost: 0, .. },
+    Figures { loads: 116, average_wait: "31m 17s", lost: 0, .. },
+  ]
 }
 
 // Each reader that gave way between these times, as when it did, its drive's number and its
 // cartridge.
-fn gave_way(plant: Plant, from: Str, to: Str) -> List<(Text, Int, Text)> {
+fn displaced_between(plant: Plant, from: Str, to: Str) -> List<(Text, Int, Text)> {
   plant.logbook.entries.filter_map(entry => {
     :gave_way(id, cartridge) = entry.event else return none
     time = wording.clock_with_seconds(entry.at)
@@ -185,14 +198,16 @@ test "a buffer that's short of three drives gets each reader's as its own file e
     write_mark: 90,
   }).plant
 
-  expect gave_way(plant, "09:11:20", "09:11:25") == [("09:11:20", 3, "CA6"), ("09:11:25", 1, "DE4")]
-  expect figures(plant) == (1500, "29m 10s", 122)
+  expect displaced_between(plant, "09:11:20", "09:11:25")
+    == [("09:11:20", 3, "CA6"), ("09:11:25", 1, "DE4")]
+  expect figures(plant) is Figures { loads: 122, average_wait: "29m 10s", lost: 1500, .. }
 }
 
 test "readers give way together when files are read by cartridge too" {
   plant = played(:record, policy: Policy { limit_minutes: 10, write_mark: 90 }).plant
-  expect gave_way(plant, "10:11:26", "10:11:55") == [("10:11:26", 3, "DE4"), ("10:11:55", 1, "DE6")]
-  expect figures(plant) is (1326, "15m 20s", _)
+  expect displaced_between(plant, "10:11:26", "10:11:55")
+    == [("10:11:26", 3, "DE4"), ("10:11:55", 1, "DE6")]
+  expect figures(plant) is Figures { average_wait: "15m 20s", lost: 1326, .. }
 }
 
 // Two writers are called at 09:14:40. BO7 has nothing overdue, but is still winding to its file.
@@ -208,9 +223,9 @@ test "an overdue reader that's due to give way doesn't wait for the first, and t
   }
 
   shift.advance(shift_seconds)
-  expect gave_way(shift.plant, "09:14:40", "09:15:45")
+  expect displaced_between(shift.plant, "09:14:40", "09:15:45")
     == [("09:14:40", 2, "DE8"), ("09:15:45", 1, "BO7")]
-  expect figures(shift.plant) is (33, "10m 33s", _)
+  expect figures(shift.plant) is Figures { average_wait: "10m 33s", lost: 33, .. }
 }
 
 test "an ordinary day has 87 jobs, which wait longer than their files do" {
@@ -242,8 +257,8 @@ test "first come, first served takes no notice of rushed or held jobs" {
   expect shift.plant.logbook != untouched.plant.logbook
 }
 
-// The loads, the total wait and the data lost, with a rush and an outage along the way.
-fn troubled(scenario: Scenario, policy: Policy) -> (Int, Int, Int) {
+// A shift in which BO6 is rushed at 08:11:40, and Drive 3 is off from then until 08:45:00.
+fn with_rush_and_outage(scenario: Scenario, policy: Policy) -> Figures {
   var shift = Shift(scenario, policy)
   shift.advance(700)
   shift.apply(:set_cartridge_rushed(13, true))
@@ -251,11 +266,12 @@ fn troubled(scenario: Scenario, policy: Policy) -> (Int, Int, Int) {
   shift.advance(2000)
   shift.apply(:set_enabled(2, true))
   shift.advance(shift_seconds)
-  (shift.plant.logbook.loads, shift.plant.waits().total, shift.plant.buffer.lost)
+  figures(shift.plant)
 }
 
-// These figures are from the program as it was before it knew of jobs.
-test "jobs change nothing unless they're rushed or read by job" {
+// This pins down the schedule where jobs play no part, since none is rushed, held or read by job.
+// So a change to how jobs are treated mustn't move these figures.
+test "a cartridge's rush and an outage give each scenario its known loads, waits and losses" {
   in_turn = Policy { reading_order: :arrival, limit_minutes: 10 }
   picky = Policy {
     smallest_batch: 4,
@@ -264,16 +280,25 @@ test "jobs change nothing unless they're rushed or read by job" {
     priorities: [:high, :low, :normal, :low],
   }
 
-  expect Scenario.all.map(scenario => troubled(scenario, Policy {}))
-    == [(112, 187_829, 0), (101, 696_698, 0), (92, 323_427, 0)]
-  expect Scenario.all.map(scenario => troubled(scenario, in_turn))
-    == [(137, 634_353, 0), (147, 1_679_836, 0), (106, 586_862, 0)]
-  expect Scenario.all.map(scenario => troubled(scenario, picky))
-    == [(120, 266_583, 102), (106, 696_871, 52), (94, 283_991, 1347)]
+  expect Scenario.all.map(scenario => with_rush_and_outage(scenario, Policy {})) is [
+    Figures { loads: 112, total_wait: 187_829, lost: 0, .. },
+    Figures { loads: 101, total_wait: 696_698, lost: 0, .. },
+    Figures { loads: 92, total_wait: 323_427, lost: 0, .. },
+  ]
+  expect Scenario.all.map(scenario => with_rush_and_outage(scenario, in_turn)) is [
+    Figures { loads: 137, total_wait: 634_353, lost: 0, .. },
+    Figures { loads: 147, total_wait: 1_679_836, lost: 0, .. },
+    Figures { loads: 106, total_wait: 586_862, lost: 0, .. },
+  ]
+  expect Scenario.all.map(scenario => with_rush_and_outage(scenario, picky)) is [
+    Figures { loads: 120, total_wait: 266_583, lost: 102, .. },
+    Figures { loads: 106, total_wait: 696_871, lost: 52, .. },
+    Figures { loads: 94, total_wait: 283_991, lost: 1347, .. },
+  ]
 }
 
-// The loads, the total wait and the data lost, with some of the jobs rushed as they come.
-fn hurried(scenario: Scenario, reading_order: ReadingOrder) -> (Int, Int, Int) {
+// A shift in which every third job is rushed as it comes, and half of those are released again.
+fn with_rushed_jobs(scenario: Scenario, reading_order: ReadingOrder) -> Figures {
   var shift = Shift(scenario, Policy { reading_order, smallest_batch: 3, write_mark: 85 })
   while not shift.is_over() {
     newest = shift.plant.queue.jobs.size
@@ -282,19 +307,28 @@ fn hurried(scenario: Scenario, reading_order: ReadingOrder) -> (Int, Int, Int) {
     shift.advance(30)
   }
 
-  (shift.plant.logbook.loads, shift.plant.waits().total, shift.plant.buffer.lost)
+  figures(shift.plant)
 }
 
-// These figures are from the program as it was before it knew of holds, but with today's rule for
-// how many readers give way.
-test "with no job on hold, rushed jobs and By job give the loads, waits and losses that they did" {
+// This pins down what rushed jobs do in each reading order, with writing so late that several
+// readers give way at once. No job is held, so a change to holds mustn't move these figures.
+test "rushed jobs give each scenario its known loads, waits and losses" {
   set_time_limit(120s)
-  expect Scenario.all.map(scenario => hurried(scenario, :grouped))
-    == [(116, 207_739, 0), (108, 592_930, 0), (100, 237_492, 918)]
-  expect Scenario.all.map(scenario => hurried(scenario, :arrival))
-    == [(144, 491_223, 0), (156, 1_509_716, 0), (118, 430_146, 1278)]
-  expect Scenario.all.map(scenario => hurried(scenario, :by_job))
-    == [(116, 193_904, 0), (110, 620_404, 0), (99, 237_539, 959)]
+  expect Scenario.all.map(scenario => with_rushed_jobs(scenario, :grouped)) is [
+    Figures { loads: 116, total_wait: 207_739, lost: 0, .. },
+    Figures { loads: 108, total_wait: 592_930, lost: 0, .. },
+    Figures { loads: 100, total_wait: 237_492, lost: 918, .. },
+  ]
+  expect Scenario.all.map(scenario => with_rushed_jobs(scenario, :arrival)) is [
+    Figures { loads: 144, total_wait: 491_223, lost: 0, .. },
+    Figures { loads: 156, total_wait: 1_509_716, lost: 0, .. },
+    Figures { loads: 118, total_wait: 430_146, lost: 1278, .. },
+  ]
+  expect Scenario.all.map(scenario => with_rushed_jobs(scenario, :by_job)) is [
+    Figures { loads: 116, total_wait: 193_904, lost: 0, .. },
+    Figures { loads: 110, total_wait: 620_404, lost: 0, .. },
+    Figures { loads: 99, total_wait: 237_539, lost: 959, .. },
+  ]
 }
 
 test "a hold that's released within the second leaves no trace" {
@@ -310,45 +344,18 @@ test "a hold that's released within the second leaves no trace" {
   expect shift.plant == played(:conference).plant
 }
 
-type Move =
-  | pass(u8)
-  | ask_for(u8, u8)
-  | toggle(DriveId)
-  | rush(u8)
-  | mark_job(u8, Urgency)
-  | choose(ReadingOrder, LimitMinutes, BatchSize, WriteMark, Priority)
-
-fn play(edit shift: Shift, move: Move) {
-  match move {
-    :pass(time) => shift.advance(Int(time) * 8)
-    :ask_for(cartridge, number) => {
-      (now, file) = (shift.plant.now, Int(number % 20) + 1)
-      shift.apply(:ask(helpers.request(Int(cartridge % 32), file, at: now)))
-    }
-    :toggle(id) => shift.apply(:set_enabled(id, not shift.plant.drives[id].is_enabled))
-    :rush(cartridge) => shift.apply(:set_cartridge_rushed(Int(cartridge % 32), true))
-    :mark_job(back, urgency) =>
-      shift.apply(:set_urgency(shift.plant.queue.jobs.size - Int(back % 9), urgency))
-    :choose(reading_order, limit_minutes, smallest_batch, write_mark, priority) => {
-      priorities: List<Priority> = [priority, :normal, :normal, priority]
-      shift.apply(:set_policy(Policy {
-        reading_order,
-        limit_minutes,
-        smallest_batch,
-        write_mark,
-        priorities,
-      }))
-    }
-  }
-}
-
 test "whatever came before, if nobody asks for more then each job is done when it was expected" (
   scenario: Scenario,
   moves: List<Move>,
 ) {
   set_time_limit(120s)
   var shift = Shift(scenario, Policy {})
-  for move in moves { play(edit shift, move) }
+  for move in moves {
+    // Every scenario opens with nine jobs.
+    for input in inputs_of(move, shift.plant, 9) { shift.apply(input) }
+    shift.advance(time_of(move) * 8)
+  }
+
   check_promises(shift)
 }
 
