@@ -2,7 +2,10 @@ import test_tabs { BrowserTab, css, open_tab, wait }
 import ./policy { Policy }
 import ./shift { Shift }
 import ./catalog { label }
-import ./pages { now_on, open_by_touch, open_paused, play_for, side_margin, untouched_shift }
+import ./pages {
+  clock_reaches, now_on, open_by_touch, open_paused, play_for, side_margin, switch_all_drives,
+  untouched_shift, window_widths,
+}
 
 with test_tabs
 
@@ -16,7 +19,7 @@ test "the shift starts by itself, runs at the chosen speed, and stands still whe
   paused_at = now_on(tab)
   expect 157 <= paused_at <= 162
   wait(5s)
-  expect now_on(tab) == paused_at
+  expect now_on(tab) == paused_at and not clock_reaches(tab, paused_at + 1)
 }
 
 // Where an element is in the drawing, as the two numbers of its `translate`.
@@ -72,15 +75,12 @@ test "the page fits a phone, a tablet and a laptop" {
   set_time_limit(120s)
   tab = open_paused()
   tab.type("Smallest batch", "4")  // This brings up the longest status.
-  for width in [360, 620, 800, 1024, 1220, 1280] {
+  for width in window_widths {
     tab.resize(width, 800)
     expect not tab.overflows_horizontally(css("html"))
     expect not tab.overflows_horizontally(css(".load-order"))
   }
 }
-
-// The widths on each side of those where the layout changes, and some common ones.
-const window_widths = [360, 390, 512, 640, 641, 800, 992, 993, 1216, 1217, 1280, 1400, 1920]
 
 fn expect_buttons_clear(tab: BrowserTab, table: Str, panel: Str) {
   for width in window_widths {
@@ -100,7 +100,7 @@ test "from 360 px up, every row's buttons are in view and clear of their panel's
 
   // With no drive, every request of the busiest shift is left in the tables.
   tab.type("Scenario", "Conference rush")
-  for number in 1..=4 { tab.click("Drive {number} enabled") }
+  switch_all_drives(tab)
   tab.click("Skip to the end")
   tab.click("Look around")
   expect_buttons_clear(tab, ".load-order", ".papers")
@@ -116,18 +116,14 @@ test "the figures, the orders and the report fit once they're full of numbers" {
   set_time_limit(120s)
   tab = open_paused()
   tab.click("Skip to the end")
-  for width in [360, 620, 810, 1024, 1220, 1280, 1450] {
+  for width in window_widths {
     tab.resize(width, 800)
-    for panel in [
-      ".figures .moving",
-      ".figures > :nth-child(3)",
-      ".controls .choice:has(.tint-calypso)",
-    ] {
+    for panel in [".figures .moving", ".figures > div", ".controls .choice:has(.tint-calypso)"] {
       expect not tab.overflows_horizontally(css(panel))
     }
 
     // On a tablet, the report's table scrolls sideways.
-    if width != 810 { expect not tab.overflows_horizontally(css(".tries")) }
+    if not (640 < width < 1024) { expect not tab.overflows_horizontally(css(".tries")) }
   }
 }
 

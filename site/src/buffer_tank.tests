@@ -1,5 +1,5 @@
 import test_tabs { css }
-import ./pages { open_paused, play_for, play_until, untouched_shift }
+import ./pages { open_paused, play_for, play_until, switch_all_drives, untouched_shift }
 
 with test_tabs
 
@@ -17,7 +17,7 @@ test "the tank has a layer for each run, and the one that's being written is sti
 
 test "with every drive disabled, the page warns that data is being lost" {
   tab = open_paused()
-  for number in 1..=4 { tab.click("Drive {number} enabled") }
+  switch_all_drives(tab)
   play_for(tab, 1000)
   expect not tab.is_visible("Full, and losing data")
   play_for(tab, 700)
@@ -29,10 +29,10 @@ test "with every drive disabled, the page warns that data is being lost" {
 test "the warning ends once the buffer has drained, even with the beam off" {
   set_time_limit(120s)
   tab = open_paused()
-  for number in 1..=4 { tab.click("Drive {number} enabled") }
+  switch_all_drives(tab)
   play_for(tab, 2700)
   expect tab.is_visible("Full, and losing data") and tab.count(css(".losing")) == 1
-  for number in 1..=4 { tab.click("Drive {number} enabled") }
+  switch_all_drives(tab)
   play_for(tab, 500)
   expect tab.texts(css(".beam")) == ["Beam off"] and tab.count(css(".run")) < 10
   expect not tab.is_visible("Full, and losing data") and tab.count(css(".losing")) == 0

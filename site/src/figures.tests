@@ -1,5 +1,5 @@
 import test_tabs { BrowserTab, css }
-import ./pages { open_paused, play_for, untouched_shift }
+import ./pages { open_paused, play_for, switch_all_drives, untouched_shift }
 import ./plant { Plant }
 
 with test_tabs
@@ -48,7 +48,7 @@ test "the figures are those of the operator's plant, beside the rival's" {
 
 test "lost data is counted" {
   tab = open_paused()
-  for number in 1..=4 { tab.click("Drive {number} enabled") }
+  switch_all_drives(tab)
   play_for(tab, 2000)
   untouched = untouched_shift(tab).plant.buffer
   var (kept, lost) = (0, 0)

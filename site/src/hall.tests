@@ -1,13 +1,13 @@
 import random
 import test_tabs { BrowserTab, css, wait }
-import ./pages { now_on, open_paused, play_until }
+import ./pages { clock_reaches, now_on, open_paused, play_until }
 
 with test_tabs
 
 // A click on Play would take the focus, so this runs the clock by its key.
 fn play_by_key(tab: BrowserTab, until: Int) {
   tab.press("p")
-  while now_on(tab) < until { wait(250ms) }
+  expect clock_reaches(tab, until)
   tab.press("p")
 }
 

@@ -1,5 +1,7 @@
 import test_tabs { BoundingBox, css, wait }
-import ./pages { now_on, open_by_touch, open_paused, play_for, side_margin, untouched_shift }
+import ./pages {
+  now_on, open_by_touch, open_paused, play_for, side_margin, switch_all_drives, untouched_shift,
+}
 
 with test_tabs
 
@@ -42,7 +44,7 @@ test "the operator can ask for a file once, and is told when it arrives" {
 
 test "the operator's wait counts from when they ask, and not from the start of the shift" {
   tab = open_paused()
-  for number in 1..=4 { tab.click("Drive {number} enabled") }
+  switch_all_drives(tab)
   play_for(tab, 30)
   asked_at = now_on(tab)
   tab.click("Cartridge CA2")

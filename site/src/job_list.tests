@@ -1,5 +1,8 @@
 import test_tabs { BrowserTab, css, open_blank_tab, wait }
-import ./pages { drawn_in_drive, now_on, open_by_touch, open_paused, play_until, side_margin }
+import ./pages {
+  clock_reaches, drawn_in_drive, now_on, open_by_touch, open_paused, play_until, side_margin,
+  switch_all_drives, window_widths,
+}
 import ./policy { Policy }
 import ./shift { Shift }
 
@@ -63,7 +66,7 @@ test "the shift opens with nine jobs, and a request of the operator's is a tenth
   tab.click("Request CA1/01")
   tab.click("Close")
   expect job_on(tab, 10) == ["you", "0 of 1", "CA1", "0m 00s", "08:19:54"]
-  for number in 1..=4 { tab.click("Drive {number} enabled") }
+  switch_all_drives(tab)
   expect column_on(tab, 6) == List.filled(10, "After 11:00")
 }
 
@@ -316,7 +319,7 @@ test "Hold works by keyboard, and the focus stays in the panel when its job is d
   tab.press("p")
   while listed(tab).has(7) {
     expect tab.is_focused("Hold job 7") and now_on(tab) < 1200
-    wait(1s)
+    expect clock_reaches(tab, now_on(tab) + 1, frame: 1s)
   }
 
   expect tab.count(css(".papers :focus")) == 1
@@ -371,7 +374,7 @@ test "the jobs can be worked by keyboard, and the focus stays in the panel when 
   tab.press("p")
   while now_on(tab) < 160 {
     expect tab.is_focused("Rush job 1")
-    wait(250ms)
+    expect clock_reaches(tab, now_on(tab) + 1)
   }
 
   expect not listed(tab).has(1) and tab.count(css(".papers :focus")) == 1
@@ -385,7 +388,7 @@ test "the jobs fit a phone, a tablet and a laptop, with nothing left out" {
   tab.click("Show done jobs")
   play_until(tab, 900)
   wide = job_on(tab, 1)
-  for width in [360, 641, 800, 993, 1220, 1280] {
+  for width in window_widths {
     tab.resize(width, 800)
     expect not tab.overflows_horizontally(css("html"))
     expect not tab.overflows_horizontally(css(".job-list"))
@@ -396,7 +399,7 @@ test "the jobs fit a phone, a tablet and a laptop, with nothing left out" {
 test "on a laptop, Hold has a clear margin from the panel's edge" {
   set_time_limit(120s)
   tab = open_jobs()
-  for width in [1280, 1400] {
+  for width in window_widths.filter(width => width >= 1280) {
     tab.resize(width, 800)
     expect side_margin(tab.bounding_box("Hold job 1"), tab.bounding_box(css(".papers"))) >= 12.0
   }

@@ -1,5 +1,7 @@
 import test_tabs { BrowserTab, css }
-import ./pages { drawn_in_drive, open_paused, play_for, play_until, untouched_shift }
+import ./pages {
+  drawn_in_drive, open_paused, play_for, play_until, switch_all_drives, untouched_shift,
+}
 
 with test_tabs
 
@@ -38,7 +40,7 @@ test "a rush moves a cartridge to the front, and a second press puts it back" {
 test "a rush doesn't get a newer request past those that are over the limit" {
   tab = open_paused()
   tab.type("Waiting limit", "5")
-  for number in 1..=4 { tab.click("Drive {number} enabled") }
+  switch_all_drives(tab)
   play_for(tab, 900)
   before = order_on(tab)
   tab.click("Rush {before[before.size - 1]}")

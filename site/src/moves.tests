@@ -20,15 +20,17 @@ pub type Move =
 // most of the others are done.
 pub fn inputs_of(move: Move, plant: Plant, newest_jobs: Int) -> List<Input> {
   match move {
-    :ask_for(cartridge, number) =>
-      [:ask(request(Int(cartridge % 32), Int(number % 20) + 1, at: plant.now))]
+    :ask_for(cartridge, number) => [
+      :ask(request(Int(cartridge % 32), Int(number % 20) + 1, at: plant.now)),
+    ]
     :fill(runs) => List.filled(Int(runs % 10), Input.record(50))
     :fill_with(size) => List.filled(10, Input.record(size))
     :toggle(id) => [:set_enabled(id, not plant.drives[id].is_enabled)]
     :rush(cartridge) => [:set_cartridge_rushed(Int(cartridge % 32), true)]
     :mark_job(_, _) if newest_jobs == 0 => []
-    :mark_job(back, urgency) =>
-      [:set_urgency(plant.queue.jobs.size - Int(back) % newest_jobs, urgency)]
+    :mark_job(back, urgency) => [
+      :set_urgency(plant.queue.jobs.size - Int(back) % newest_jobs, urgency),
+    ]
     :choose(reading_order, limit_minutes, smallest_batch, write_mark, priority) => {
       priorities: List<Priority> = [priority, :normal, :normal, priority]
       [:set_policy(Policy { reading_order, limit_minutes, smallest_batch, write_mark, priorities })]

@@ -4,6 +4,11 @@ import ./policy { Policy }
 import ./scenario { Scenario }
 import ./shift { Shift }
 
+// The widths on each side of those where the layout changes, and some common ones.
+pub const window_widths = [
+  360, 390, 512, 620, 640, 641, 800, 810, 992, 993, 1024, 1216, 1217, 1220, 1280, 1400, 1450, 1920,
+]
+
 // Opens the page with its clock stopped at the start of the shift.
 pub fn open_paused() -> BrowserTab {
   tab = open_tab("/")
@@ -34,12 +39,27 @@ pub fn now_on(tab: BrowserTab) -> Int {
   (parts[0] - 8) * 3600 + parts[1] * 60 + parts[2]
 }
 
+// Waits a frame at a time until the clock gets to this second. Even at 5× it moves several times in
+// a real second, so this gives up if it stands still for that long.
+pub fn clock_reaches(tab: BrowserTab, second: Int, frame: Duration = 250ms) -> Bool {
+  var now = now_on(tab), stood_still = 0s
+  while now < second {
+    if stood_still >= 1s { return false }
+    wait(frame)
+    later = now_on(tab)
+    stood_still = if later > now { 0s } else { stood_still + frame }
+    now = later
+  }
+
+  true
+}
+
 // Lets at least this much of the shift go by, and pauses again.
 pub fn play_for(tab: BrowserTab, seconds: Int) {
   end = now_on(tab) + seconds
   tab.click(if seconds > 400 { "500×" } else { "20×" })
   tab.click("Play")
-  while now_on(tab) < end { wait(250ms) }
+  expect clock_reaches(tab, end)
   tab.click("Pause")
 }
 
@@ -49,12 +69,19 @@ pub fn play_until(tab: BrowserTab, second: Int) {
   for (speed, frame_rate) in [(500, 4), (100, 4), (20, 4), (5, 8)] {
     tab.click("{speed}×")
     tab.set_frame_rate(frame_rate)
-    while now_on(tab) + speed.ceil_div(frame_rate) <= second { wait(1s / frame_rate) }
+
+    // This stops where one more frame could go too far.
+    expect clock_reaches(tab, second - speed.ceil_div(frame_rate) + 1, frame: 1s / frame_rate)
   }
 
   tab.click("Pause")
   tab.set_frame_rate(4)
   expect now_on(tab) == second
+}
+
+// Switches every drive off, or back on.
+pub fn switch_all_drives(tab: BrowserTab) {
+  for number in 1..=4 { tab.click("Drive {number} enabled") }
 }
 
 // What the page should be showing if the operator hasn't touched anything but the clock.

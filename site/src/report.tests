@@ -1,5 +1,7 @@
 import test_tabs { BrowserTab, css, wait }
-import ./pages { now_on, open_by_touch, open_paused, play_until, untouched_shift }
+import ./pages {
+  now_on, open_by_touch, open_paused, play_until, switch_all_drives, untouched_shift,
+}
 import ./plant { Plant }
 import ./shift { Shift }
 
@@ -81,7 +83,7 @@ test "an abandoned shift isn't a try, and nor is one of another scenario" {
 
 test "a shift with every drive disabled has no share to report" {
   tab = open_paused()
-  for number in 1..=4 { tab.click("Drive {number} enabled") }
+  switch_all_drives(tab)
   tab.click("Skip to the end")
   expect tab.is_visible("The drives never got to work")
 
