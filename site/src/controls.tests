@@ -1,5 +1,5 @@
 import test_tabs { BrowserTab, css }
-import ./pages { now_on, open_by_touch, open_paused, play_for }
+import ./pages { figure_on, now_on, open_by_touch, open_paused, play_for }
 import ./shift { Shift }
 import ./wording
 
@@ -22,7 +22,7 @@ test "each control changes its own part of the policy" {
   })
 
   expected.advance(now_on(tab))
-  expect tab.texts(css(".ours"))[1] == wording.wait(expected.plant.waits().average())
+  expect figure_on(tab, "Average wait") == wording.wait(expected.plant.waits().average())
 }
 
 test "first come, first served switches off the controls that it ignores, until a reset" {

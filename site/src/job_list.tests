@@ -1,7 +1,7 @@
 import test_tabs { BrowserTab, css, open_blank_tab, wait }
 import ./pages {
-  clock_reaches, drawn_in_drive, now_on, open_by_touch, open_paused, play_until, side_margin,
-  switch_all_drives, window_widths,
+  clock_reaches, column_on, drawn_in_drive, figure_on, now_on, open_by_touch, open_paused,
+  play_until, side_margin, switch_all_drives, window_widths,
 }
 import ./policy { Policy }
 import ./shift { Shift }
@@ -14,21 +14,27 @@ fn open_jobs() -> BrowserTab {
   tab
 }
 
-fn column_on(tab: BrowserTab, number: Int) -> List<Text> {
-  tab.texts(css(".job-list td:nth-child({number})"))
+fn listed(tab: BrowserTab) -> List<Int> {
+  column_on(tab, ".job-list", "Job").filter_map(shown => shown.to_int())
 }
 
-fn listed(tab: BrowserTab) -> List<Int> { column_on(tab, 1).filter_map(shown => shown.to_int()) }
+fn expected_times(tab: BrowserTab) -> List<Text> { column_on(tab, ".job-list", "Expected") }
 
-// The physicist, the requests answered, the cartridges wanted, the wait and Expected.
-fn job_on(tab: BrowserTab, number: Int) -> List<Text> {
+data Row { physicist: Text, answered: Text, wants: Text, wait: Text, expected: Text }
+
+fn job_on(tab: BrowserTab, number: Int) -> Row {
   at = listed(tab).find(number) else panic("the job is listed")
   row = ".job-list tbody tr:nth-of-type({at + 1})"
-  cells = tab.texts(css("{row} td"))
-  [cells[1], cells[2], tab.texts(css("{row} .tag")).join(" "), cells[4], cells[5]]
+  Row {
+    physicist: column_on(tab, row, "Physicist")[0],
+    answered: column_on(tab, row, "Answered")[0],
+    wants: tab.texts(css("{row} .tag")).join(" "),
+    wait: column_on(tab, row, "Wait")[0],
+    expected: column_on(tab, row, "Expected")[0],
+  }
 }
 
-fn expected_of(tab: BrowserTab, number: Int) -> Text { job_on(tab, number)[4] }
+fn expected_of(tab: BrowserTab, number: Int) -> Text { job_on(tab, number).expected }
 
 // Each cartridge in the load order, with its status.
 fn load_order_on(tab: BrowserTab) -> List<(Text, Text)> {
@@ -46,11 +52,6 @@ fn loaded_on(tab: BrowserTab) -> List<Text> {
   sentences.filter_map(sentence => sentence.strip_prefix("Loaded ")?.first_bytes(3))
 }
 
-fn figure_on(tab: BrowserTab, name: Str) -> Text {
-  at = tab.texts(css(".figures dt")).find(name) else panic("the figure is shown")
-  tab.texts(css(".figures .ours"))[at]
-}
-
 fn is_pressed(tab: BrowserTab, button: Str) -> Bool {
   tab.attribute(button, "aria-pressed") == "true"
 }
@@ -59,22 +60,44 @@ test "the shift opens with nine jobs, and a request of the operator's is a tenth
   tab = open_jobs()
   expect tab.is_visible("Requests that are still to come can change the expected times.")
   expect listed(tab) == [1, 2, 3, 4, 5, 6, 7, 8, 9] and not tab.is_checked("Show done jobs")
-  expect job_on(tab, 1) == ["Eriksen", "0 of 3", "AR1 BO6", "0m 00s", "08:17:59"]
-  expect job_on(tab, 2)[..2] == ["Jansen", "0 of 6"] and expected_of(tab, 2) == "08:08:32"
-  expect job_on(tab, 4)[0] == "Jansen"
+  expect job_on(tab, 1) == Row {
+    physicist: "Eriksen",
+    answered: "0 of 3",
+    wants: "AR1 BO6",
+    wait: "0m 00s",
+    expected: "08:17:59",
+  }
+
+  expect job_on(tab, 2) is Row { physicist: "Jansen", answered: "0 of 6", .. }
+    and expected_of(tab, 2) == "08:08:32"
+  expect job_on(tab, 4).physicist == "Jansen"
   tab.click("Cartridge CA1")
   tab.click("Request CA1/01")
   tab.click("Close")
-  expect job_on(tab, 10) == ["you", "0 of 1", "CA1", "0m 00s", "08:19:54"]
+  expect job_on(tab, 10) == Row {
+    physicist: "you",
+    answered: "0 of 1",
+    wants: "CA1",
+    wait: "0m 00s",
+    expected: "08:19:54",
+  }
+
   switch_all_drives(tab)
-  expect column_on(tab, 6) == List.filled(10, "After 11:00")
+  expect expected_times(tab) == List.filled(10, "After 11:00")
 }
 
 test "a job is still asking until its last request, which can put other jobs back" {
   set_time_limit(120s)
   tab = open_jobs()
   play_until(tab, 66)
-  expect job_on(tab, 10) == ["Petrov", "0 of 2", "DE1", "0m 00s", "Still asking"]
+  expect job_on(tab, 10) == Row {
+    physicist: "Petrov",
+    answered: "0 of 2",
+    wants: "DE1",
+    wait: "0m 00s",
+    expected: "Still asking",
+  }
+
   expect expected_of(tab, 8) == "08:20:20"
   play_until(tab, 68)
   expect expected_of(tab, 10) == "08:19:38" and expected_of(tab, 8) == "08:21:50"
@@ -84,12 +107,14 @@ test "while nobody asks for more, jobs are done when expected, and then shown on
   set_time_limit(120s)
   tab = open_jobs()
   play_until(tab, 13 * 60)
-  expect job_on(tab, 3)[1..] == ["3 of 4", "BO6", "13m 00s", "08:21:43"]
+  expect job_on(tab, 3)
+    is Row { answered: "3 of 4", wants: "BO6", wait: "13m 00s", expected: "08:21:43", .. }
   expect expected_of(tab, 1) == "08:26:05"
   play_until(tab, 26 * 60 + 10)
   expect not listed(tab).has(1) and not listed(tab).has(3)
   tab.click("Show done jobs")
-  expect job_on(tab, 3)[1..] == ["4 of 4", "", "21m 43s", "Done 08:21:43"]
+  expect job_on(tab, 3)
+    is Row { answered: "4 of 4", wants: "", wait: "21m 43s", expected: "Done 08:21:43", .. }
   expect expected_of(tab, 1) == "Done 08:26:05" and not tab.is_visible("Rush job 1")
   expect not tab.is_visible("Hold job 1")
 }
@@ -108,9 +133,9 @@ test "at the end every job is listed, and those that are open can't be rushed" {
   tab.click("Skip to the end")
   tab.click("Look around")
   expect listed(tab) == List.filled_by(87, at => at + 1)
-  expect column_on(tab, 6).count(shown => shown.starts_with("Done")) == 83
+  expect expected_times(tab).count(shown => shown.starts_with("Done")) == 83
   tab.click("Show done jobs")
-  expect column_on(tab, 6) == List.filled(4, "After 11:00") and tab.is_disabled("Rush job 87")
+  expect expected_times(tab) == List.filled(4, "After 11:00") and tab.is_disabled("Rush job 87")
   expect tab.is_disabled("Hold job 87")
 }
 
@@ -141,9 +166,9 @@ test "a rush covers a job's later requests, until it's pressed again" {
   tab = open_jobs()
   play_until(tab, 152)
   tab.click("Rush job 12")
-  expect job_on(tab, 12)[0] == "Okafor" and job_on(tab, 12)[2] == "AR8"
+  expect job_on(tab, 12).physicist == "Okafor" and job_on(tab, 12).wants == "AR8"
   play_until(tab, 153)
-  expect job_on(tab, 12)[2] == "AR6 AR8" and load_order_on(tab).has(("AR6", "Rushed"))
+  expect job_on(tab, 12).wants == "AR6 AR8" and load_order_on(tab).has(("AR6", "Rushed"))
   tab.click("Rush job 12")
   expect load_order_on(tab).has(("AR6", "Ready"))
 }
@@ -162,20 +187,20 @@ test "a rushed job doesn't get past those that are over the limit" {
 test "first come disables a job's Rush and ignores it, until it's left" {
   tab = open_jobs()
   tab.click("First come")
-  unrushed = column_on(tab, 6)
+  unrushed = expected_times(tab)
   tab.click("Reset")
   tab.click("Rush job 9")
-  rushed = column_on(tab, 6)
+  rushed = expected_times(tab)
   tab.click("First come")
-  expect tab.is_disabled("Rush job 9") and column_on(tab, 6) == unrushed
+  expect tab.is_disabled("Rush job 9") and expected_times(tab) == unrushed
   tab.click("Reset")
-  expect is_pressed(tab, "Rush job 9") and column_on(tab, 6) == rushed
+  expect is_pressed(tab, "Rush job 9") and expected_times(tab) == rushed
 }
 
 test "a held job's cartridges go last, until it's released" {
   tab = open_jobs()
   tab.click("Hold job 9")
-  expect job_on(tab, 9)[0] == "Farouk" and is_pressed(tab, "Hold job 9")
+  expect job_on(tab, 9).physicist == "Farouk" and is_pressed(tab, "Hold job 9")
   expect load_order_on(tab)[9..] == [("DE3", "Ready"), ("BO8", "On hold"), ("BO1", "On hold")]
   expect expected_of(tab, 1) == "08:13:54"
   tab.click("Hold job 9")
@@ -191,10 +216,10 @@ test "with every job on hold the drives stand empty, and the waits go on countin
   expect load_order_on(tab)[..3].map(line => line.0) == ["BO6", "AR1", "AR7"]
   play_until(tab, 60)
   for number in 1..=4 { expect drawn_in_drive(tab, number).is_empty() }
-  expect figure_on(tab, "Cartridge loads") == "0" and job_on(tab, 1)[3] == "1m 00s"
+  expect figure_on(tab, "Cartridge loads") == "0" and job_on(tab, 1).wait == "1m 00s"
   expect figure_on(tab, "Average wait") == "1m 00s" and figure_on(tab, "Job wait") == "1m 00s"
   play_until(tab, 100)
-  expect job_on(tab, 10)[0] == "Petrov" and loaded_on(tab)[0] == "DE1"
+  expect job_on(tab, 10).physicist == "Petrov" and loaded_on(tab)[0] == "DE1"
 }
 
 test "a cartridge that anyone else wants isn't held, so a held job can get done" {
@@ -205,7 +230,7 @@ test "a cartridge that anyone else wants isn't held, so a held job can get done"
   play_until(tab, 119)
   expect load_order_on(tab).last() == ("AR8", "On hold")
   play_until(tab, 120)
-  expect job_on(tab, 11)[0] == "Okafor" and load_order_on(tab).has(("AR8", "Ready"))
+  expect job_on(tab, 11).physicist == "Okafor" and load_order_on(tab).has(("AR8", "Ready"))
   play_until(tab, 722)
   expect is_pressed(tab, "Hold job 2")
   play_until(tab, 723)
@@ -263,9 +288,9 @@ test "a hold covers a job's later requests" {
   tab = open_jobs()
   play_until(tab, 152)
   tab.click("Hold job 12")
-  expect job_on(tab, 12)[0] == "Okafor" and job_on(tab, 12)[2] == "AR8"
+  expect job_on(tab, 12).physicist == "Okafor" and job_on(tab, 12).wants == "AR8"
   play_until(tab, 153)
-  expect job_on(tab, 12)[2] == "AR6 AR8" and load_order_on(tab).last() == ("AR6", "On hold")
+  expect job_on(tab, 12).wants == "AR6 AR8" and load_order_on(tab).last() == ("AR6", "On hold")
 }
 
 test "a job that's released has kept its wait, and takes its turn again" {
@@ -273,7 +298,7 @@ test "a job that's released has kept its wait, and takes its turn again" {
   tab = open_jobs()
   tab.click("Hold job 9")
   play_until(tab, 13 * 60)
-  expect job_on(tab, 9)[1..4] == ["0 of 6", "BO1 BO8", "13m 00s"]
+  expect job_on(tab, 9) is Row { answered: "0 of 6", wants: "BO1 BO8", wait: "13m 00s", .. }
   expect expected_of(tab, 3) == "08:19:54"
   tab.click("Hold job 9")
   expect load_order_on(tab)[..3].map(line => line.0) == ["CA7", "BO8", "BO1"]

@@ -1,6 +1,6 @@
 import test_tabs { BrowserTab, css }
 import ./pages {
-  drawn_in_drive, open_paused, play_for, play_until, switch_all_drives, untouched_shift,
+  column_on, drawn_in_drive, open_paused, play_for, play_until, switch_all_drives, untouched_shift,
 }
 
 with test_tabs
@@ -67,7 +67,7 @@ test "sorting the table leaves each cartridge its turn" {
   tab = open_paused()
   tab.click(css(".load-order th button", text: "Cartridge"))
   expect order_on(tab)[..4] == ["AR1", "AR5", "AR7", "AR8"]
-  expect tab.texts(css(".load-order td[data-label='Turn']"))[..4] == ["11", "4", "1", "5"]
+  expect column_on(tab, ".load-order", "Turn")[..4] == ["11", "4", "1", "5"]
   play_until(tab, 20)
   tab.click("Decisions")
   expect tab.texts(css(".decisions time, .decisions span"))

@@ -97,3 +97,14 @@ pub fn drawn_in_drive(tab: BrowserTab, number: Int) -> List<Text> {
     tab.attribute(css(".bay[data-drive='{number}']"), "transform") else panic("a bay has a place")
   tab.texts(css(".handle[transform='{place}'] .name"))
 }
+
+// The headline figure with this name. Its `side` is ".ours", or ".theirs" for the one below it.
+pub fn figure_on(tab: BrowserTab, name: Str, side: Str = ".ours") -> Text {
+  at = tab.texts(css(".figures dt")).find(name) else panic("the figure is shown")
+  tab.texts(css(".figures {side}"))[at]
+}
+
+// The cells under this heading, in the table or the row with this selector.
+pub fn column_on(tab: BrowserTab, within: Str, heading: Str) -> List<Text> {
+  tab.texts(css("{within} td[data-label='{heading}']"))
+}

@@ -1,21 +1,27 @@
 import test_tabs { BrowserTab, css, wait }
 import ./pages {
-  now_on, open_by_touch, open_paused, play_until, switch_all_drives, untouched_shift,
+  column_on, now_on, open_by_touch, open_paused, play_until, switch_all_drives, untouched_shift,
 }
 import ./plant { Plant }
 import ./shift { Shift }
 
 with test_tabs
 
-fn cells_of(plant: Plant) -> List<Text> {
+// What the report has under this heading, in the row with this name.
+fn result_on(tab: BrowserTab, row: Str, heading: Str) -> Text {
+  at = tab.texts(css(".tries b")).find(row) else panic("the row is shown")
+  column_on(tab, ".tries", heading)[at]
+}
+
+fn results_of(plant: Plant) -> List<(Text, Text)> {
   [
-    "{plant.logbook.moving_share() else 0}%",
-    wording.wait(plant.waits().average()),
-    wording.wait(plant.job_waits().average()),
-    wording.wait(plant.waits().longest),
-    "{plant.logbook.loads}",
-    "{plant.queue.requests.size}",
-    "{plant.buffer.lost} GB",
+    ("Moving data", "{plant.logbook.moving_share() else 0}%"),
+    ("Average wait", wording.wait(plant.waits().average())),
+    ("Job wait", wording.wait(plant.job_waits().average())),
+    ("Longest wait", wording.wait(plant.waits().longest)),
+    ("Loads", "{plant.logbook.loads}"),
+    ("Still waiting", "{plant.queue.requests.size}"),
+    ("Data lost", "{plant.buffer.lost} GB"),
   ]
 }
 
@@ -24,11 +30,19 @@ test "the report sets the shift beside first come, first served" {
   tab.click("Skip to the end")
   expect now_on(tab) == 3 * 3600
   shift = untouched_shift(tab)
-  cells = tab.texts(css(".tries td"))
   expect tab.texts(css(".tries b")) == ["Try 1", "First come"]
-  expect cells[1..8] == cells_of(shift.plant) and cells[13..20] == cells_of(shift.rival)
-  expect cells[8..12] == ["7m 34s", "8m 33s", "13m 35s", "6m 49s"]
-  expect cells[20..] == ["20m 29s", "19m 00s", "22m 38s", "17m 46s"]
+  for (row, plant) in [("Try 1", shift.plant), ("First come", shift.rival)] {
+    for (heading, result) in results_of(plant) { expect result_on(tab, row, heading) == result }
+  }
+
+  expect column_on(tab, ".tries", "Argus wait") == ["7m 34s", "20m 29s"]
+  expect column_on(tab, ".tries", "Boreas wait") == ["8m 33s", "19m 00s"]
+  expect column_on(tab, ".tries", "Calypso wait") == ["13m 35s", "22m 38s"]
+  expect column_on(tab, ".tries", "Delphi wait") == ["6m 49s", "17m 46s"]
+  expect tab.texts(css(".tries th")) == [
+    "Shift", "Moving data", "Average wait", "Job wait", "Longest wait", "Loads", "Still waiting",
+    "Data lost", "Argus wait", "Boreas wait", "Calypso wait", "Delphi wait",
+  ]
   saved = (shift.rival.waits().average() else 0) - (shift.plant.waits().average() else 0)
   expect tab.has_text(css(".verdict"), "waited {wording.wait(saved)} less")
   expect tab.has_text(css(".verdict"), "No new data was lost.")
@@ -88,14 +102,19 @@ test "a shift with every drive disabled has no share to report" {
   expect tab.is_visible("The drives never got to work")
 
   // Nobody was answered, so those who were there at the start have waited all shift.
-  expect tab.texts(css(".tries td"))[4] == "3h 00m"
+  expect result_on(tab, "Try 1", "Longest wait") == "3h 00m"
 }
 
-// Skips to the end, and reads the try's orders, its average wait and its loads from the report.
-fn finish(tab: BrowserTab) -> (Text, Text, Text) {
+data Try { orders: Text, average_wait: Text, loads: Text }
+
+// Skips to the end, and reads the new try from the top of the report.
+fn finish(tab: BrowserTab) -> Try {
   tab.click("Skip to the end")
-  cells = tab.texts(css(".tries td"))
-  (tab.texts(css(".tries small"))[0], cells[2], cells[5])
+  Try {
+    orders: tab.texts(css(".tries small"))[0],
+    average_wait: column_on(tab, ".tries", "Average wait")[0],
+    loads: column_on(tab, ".tries", "Loads")[0],
+  }
 }
 
 test "a try is named by the orders that ran longest, and the next starts with the last ones" {
@@ -104,42 +123,53 @@ test "a try is named by the orders that ran longest, and the next starts with th
   tab.click("First come")
   play_until(tab, 175 * 60)
   tab.click("Reset")
-  expect finish(tab)
-    == ("first come, limit 20 min, write at 40%, for 175 of 180 min", "19m 18s", "137")
+  expect finish(tab) == Try {
+    orders: "first come, limit 20 min, write at 40%, for 175 of 180 min",
+    average_wait: "19m 18s",
+    loads: "137",
+  }
+
   tab.click("Try other orders")
-  expect finish(tab) == ("batch 1, limit 20 min, write at 40%", "7m 58s", "120")
+  expect finish(tab)
+    == Try { orders: "batch 1, limit 20 min, write at 40%", average_wait: "7m 58s", loads: "120" }
 }
 
 test "a try names each experiment that isn't on Normal, unless it's read first come" {
   tab = open_paused()
   tab.click("Delphi: Low")
   tab.click("Argus: High")
-  expect finish(tab)
-    == ("batch 1, Argus high, Delphi low, limit 20 min, write at 40%", "7m 57s", "118")
+  expect finish(tab) == Try {
+    orders: "batch 1, Argus high, Delphi low, limit 20 min, write at 40%",
+    average_wait: "7m 57s",
+    loads: "118",
+  }
+
   tab.click("Try other orders")
   tab.click("First come")
-  expect finish(tab).0 == "first come, limit 20 min, write at 40%"
+  expect finish(tab).orders == "first come, limit 20 min, write at 40%"
 }
 
 test "by job is named in front of the other orders, and shortens the wait for jobs" {
   set_time_limit(120s)
-  (scenario, waits, loads) = each(
-    ("Ordinary day", ["8m 22s", "9m 53s"], "121"),
-    ("Conference rush", ["19m 03s", "24m 07s"], "108"),
-    ("Record beam", ["14m 38s", "17m 57s"], "99"),
+  (scenario, average_wait, job_wait, loads) = each(
+    ("Ordinary day", "8m 22s", "9m 53s", "121"),
+    ("Conference rush", "19m 03s", "24m 07s", "108"),
+    ("Record beam", "14m 38s", "17m 57s", "99"),
   )
   tab = open_paused()
   tab.type("Scenario", scenario)
   tab.click("By job")
-  expect finish(tab) == ("by job, batch 1, limit 20 min, write at 40%", waits[0], loads)
-  expect tab.texts(css(".tries td"))[3] == waits[1]
+  expect finish(tab)
+    == Try { orders: "by job, batch 1, limit 20 min, write at 40%", average_wait, loads }
+  expect result_on(tab, "Try 1", "Job wait") == job_wait
 }
 
 test "the verdict says so when the orders did worse than first come, first served" {
   tab = open_paused()
   tab.type("Smallest batch", "8")
   tab.type("Waiting limit", "60")
-  expect finish(tab) == ("batch 8, limit 60 min, write at 40%", "21m 32s", "76")
+  expect finish(tab)
+    == Try { orders: "batch 8, limit 60 min, write at 40%", average_wait: "21m 32s", loads: "76" }
   expect tab.texts(css(".verdict")) == [
     "On average, readers waited 2m 14s more than they would have with first come, first served. No new data was lost.",
   ]
@@ -148,8 +178,14 @@ test "the verdict says so when the orders did worse than first come, first serve
 test "a try's name adds up the time that each drive was off" {
   tab = open_paused()
   for number in 2..=4 { tab.click("Drive {number} enabled") }
-  expect finish(tab) == ("batch 1, limit 20 min, write at 40%, drives off 540 min", "1h 26m", "16")
-  expect tab.texts(css(".tries td"))[6..8] == ["308", "0 GB"]
+  expect finish(tab) == Try {
+    orders: "batch 1, limit 20 min, write at 40%, drives off 540 min",
+    average_wait: "1h 26m",
+    loads: "16",
+  }
+
+  expect result_on(tab, "Try 1", "Still waiting") == "308"
+  expect result_on(tab, "Try 1", "Data lost") == "0 GB"
 }
 
 test "separate stretches of the same orders add up" {
@@ -160,7 +196,7 @@ test "separate stretches of the same orders add up" {
     tab.type("Smallest batch", batch)
   }
 
-  expect finish(tab).0 == "batch 1, limit 20 min, write at 40%, for 80 of 180 min"
+  expect finish(tab).orders == "batch 1, limit 20 min, write at 40%, for 80 of 180 min"
 }
 
 test "a tie goes to the orders that ran first" {
@@ -169,7 +205,7 @@ test "a tie goes to the orders that ran first" {
   tab.type("Smallest batch", "4")
   play_until(tab, 90 * 60)
   tab.type("Smallest batch", "1")
-  expect finish(tab).0 == "batch 4, limit 20 min, write at 40%, for 90 of 180 min"
+  expect finish(tab).orders == "batch 4, limit 20 min, write at 40%, for 90 of 180 min"
 }
 
 test "orders that no second passed under count for nothing" {
@@ -178,7 +214,8 @@ test "orders that no second passed under count for nothing" {
   play_until(tab, 3600)
   tab.type("Waiting limit", "60")
   tab.type("Waiting limit", "20")
-  expect finish(tab) == ("batch 1, limit 20 min, write at 40%", "7m 58s", "120")
+  expect finish(tab)
+    == Try { orders: "batch 1, limit 20 min, write at 40%", average_wait: "7m 58s", loads: "120" }
 }
 
 test "one second of other orders is owned up to, before the time that drives were off" {
@@ -186,7 +223,7 @@ test "one second of other orders is owned up to, before the time that drives wer
   tab.click("Drive 4 enabled")
   play_until(tab, 1)
   tab.type("Start writing at", "50")
-  expect finish(tab).0
+  expect finish(tab).orders
     == "batch 1, limit 20 min, write at 50%, for 179 of 180 min, drives off 180 min"
 }
 
