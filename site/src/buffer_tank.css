@@ -4,8 +4,8 @@ svg { display: block; width: 100%; margin: auto; }
 .losing { border-color: var(--alarm); }
 .losing .fill { color: var(--alarm); font-weight: 600; }
 
-.ring, .feed { fill: none; stroke: #39445c; stroke-width: 3; }
-.detector { fill: #39445c; }
+.ring, .feed { fill: none; stroke: var(--metal); stroke-width: 3; }
+.detector { fill: var(--metal); }
 .on .ring { stroke: color-mix(in oklab, var(--writing) 45%, var(--panel)); }
 .on .feed { stroke: var(--writing); stroke-dasharray: 3 3; }
 .on .detector { fill: var(--writing); }
@@ -14,7 +14,7 @@ svg { display: block; width: 100%; margin: auto; }
 .beam, .countdown { text-anchor: middle; }
 .countdown, .level text { fill: var(--muted-foreground); font-size: 11.5px; }
 
-.glass { fill: var(--well); stroke: #39445c; }
+.glass { fill: var(--well); stroke: var(--metal); }
 .run { fill: color-mix(in oklab, var(--writing) 70%, var(--well)); stroke: var(--well); }
 .copied { fill: white; stroke: var(--well); }
 .level line { stroke: #8792ad; stroke-dasharray: 3 3; }

@@ -29,14 +29,14 @@ input { grid-area: switch; margin: 0; }
 }
 
 .reels { grid-area: reels; width: 100%; }
-.flange { fill: var(--well); stroke: #39445c; }
+.flange { fill: var(--well); stroke: var(--metal); }
 .pack { fill: #70503e; stroke: #93694f; }
 .hub { fill: var(--tint); }
-.spokes { stroke: #14181f; stroke-width: 2.5; stroke-linecap: round; }
+.spokes { stroke: var(--on-bright); stroke-width: 2.5; stroke-linecap: round; }
 .ribbon { fill: none; stroke: #93694f; stroke-width: 1.5; }
 .read-head { fill: var(--doing); }
 .bare .pack, .bare .ribbon { display: none; }
-.bare .hub { fill: #39445c; }
+.bare .hub { fill: var(--metal); }
 
 @media (max-width: 40rem) {
   .drive { grid-template-columns: 4.2rem auto minmax(0, 1fr) auto; }

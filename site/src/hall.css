@@ -4,7 +4,7 @@ text { text-anchor: middle; }
 
 .row-name { fill: var(--tint); font-size: 12.5px; font-weight: 600; text-anchor: start; }
 .recess { fill: var(--well); stroke: var(--line); }
-.housing { fill: #222a3a; stroke: #39445c; }
+.housing { fill: #222a3a; stroke: var(--metal); }
 .bay-number { fill: #66728e; font-size: 20px; font-weight: 700; }
 .lamp { fill: var(--doing); }
 .cable { stroke: var(--doing); stroke-width: 3; }
@@ -20,18 +20,18 @@ svg:has(.carried:focus-visible) .gripper .case { stroke: white; stroke-width: 2.
 .gauge-fill { fill: white; }
 .lit .case { fill: var(--tint); }
 .lit .sticker { fill: #f6f3ea; }
-.lit .name { fill: #14181f; }
+.lit .name { fill: var(--on-bright); }
 .count-disc { fill: #0b0e14; stroke: white; stroke-width: 1.3; }
 .count { fill: white; font-size: 10px; font-weight: 700; }
 .overdue .count-disc { fill: #d92d35; }
 .overdue .case { stroke: var(--alarm); stroke-width: 2.5; }
 
-.rail { stroke: #39445c; stroke-width: 3; stroke-linecap: round; }
+.rail { stroke: var(--metal); stroke-width: 3; stroke-linecap: round; }
 .robot, .mast { pointer-events: none; }
 .mast { fill: #aab3c5; opacity: 0.8; }
 .truck { fill: var(--changing); }
 .fingers { fill: none; stroke: var(--changing); stroke-width: 4; stroke-linecap: round; stroke-linejoin: round; }
-.eye { fill: #14181f; }
+.eye { fill: var(--on-bright); }
 
 .robot-status {
   display: flex;

@@ -103,7 +103,7 @@ view OldFiles(cartridge: Cartridge) {
   )
 
   <p class="muted">"Join the queue yourself, and see how long your file takes."</p>
-  <data_table.Table table={@table} label="Files" class="files" cards={false}>
+  <data_table.Table table={@table} label="Files" class="files button-rows" cards={false}>
     view cell(row, field) {
       match field {
         "name" => "{row.name}"

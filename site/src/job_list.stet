@@ -101,7 +101,7 @@ pub view JobList() {
     <data_table.Table
       table={@table}
       label="Jobs"
-      class="job-list"
+      class="job-list paper-table button-rows"
       cards={false}
       empty="Every job so far is done."
     >

@@ -421,6 +421,18 @@ test "the jobs fit a phone, a tablet and a laptop, with nothing left out" {
   }
 }
 
+// The styles pick columns by their headings, so this would notice if only one side was reworded.
+test "on a phone each job has two lines, between its number and its buttons" {
+  set_time_limit(120s)
+  tab = open_jobs()
+  tab.resize(360, 800)
+  [number, physicist, answered, wants, waited, expected, buttons] =
+    tab.bounding_boxes(css(".job-list tbody tr:first-child td")) else panic("it has seven cells")
+  expect number.x < physicist.x < answered.x < waited.x < buttons.x
+  expect wants.x == physicist.x and wants.y > physicist.y
+  expect wants.x < expected.x < buttons.x and expected.y > waited.y
+}
+
 test "on a laptop, Hold has a clear margin from the panel's edge" {
   set_time_limit(120s)
   tab = open_jobs()

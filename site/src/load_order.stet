@@ -62,7 +62,7 @@ pub view LoadOrder() {
   <data_table.Table
     table={@table}
     label="Load order"
-    class="load-order"
+    class="load-order paper-table button-rows"
     cards={false}
     empty="Nobody is waiting for a cartridge to be loaded."
   >

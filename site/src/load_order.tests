@@ -73,3 +73,19 @@ test "sorting the table leaves each cartridge its turn" {
   expect tab.texts(css(".decisions time, .decisions span"))
     == ["08:00:12", "Loaded AR7 into Drive 1 for 8 requests."]
 }
+
+// The styles pick columns by their headings, so this would notice if only one side was reworded.
+test "a narrow table drops its tapes, and then its turns and counts" {
+  set_time_limit(120s)
+  tab = open_paused()
+  for (width, headings) in [
+    (1280, "Turn, Cartridge, Wanted files, Requests, Longest wait, Status, Rush"),
+    (800, "Turn, Cartridge, Requests, Longest wait, Status, Rush"),
+    (390, "Cartridge, Longest wait, Status, Rush"),
+  ] {
+    tab.resize(width, 800)
+    shown = tab.texts(css(".load-order th"))
+    expect shown.join(", ") == headings
+    expect tab.texts(css(".load-order tbody tr:first-child td")).size == shown.size
+  }
+}
