@@ -12,6 +12,7 @@ import ./hall { Hall }
 import ./help { Help }
 import ./inspector { Inspector }
 import ./job_list { JobList }
+import ./keyboard
 import ./load_order { LoadOrder }
 import ./report { Report }
 import ./shift { Shift }
@@ -33,7 +34,7 @@ table Paper  | title: Str {
 }
 
 view Page() {
-  <main class="console dark" on.keydown={help.press(event)}>
+  <main class="console dark" on.keydown={keyboard.press(event)}>
     <TopBar/>
     <Figures/>
     <div class="floor">

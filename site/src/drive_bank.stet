@@ -1,8 +1,8 @@
 // The four drives up close: their reels, where each head is, and the switches that disable them.
 import ./catalog { DriveId, drive_count, tape_length }
-import ./hall { tint }
 import ./station
 import ./tape_strip { TapeStrip }
+import ./tint { tint }
 import ./wording
 
 pub view DriveBank() {

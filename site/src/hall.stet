@@ -4,6 +4,7 @@ import ./catalog {
 }
 import ./library { Place }
 import ./station
+import ./tint { tint }
 import ./wording
 
 const width = 580.0
@@ -22,10 +23,6 @@ fn center(place: Place) -> Point {
 }
 
 fn row_y(row: Int) -> F64 { 41.0 + 54.0 * F64(row) }
-
-pub fn tint(cartridge: Cartridge) -> HtmlName {
-  if owner(cartridge) is some(experiment) { "tint-{experiment.name}" } else { "tint-new" }
-}
 
 pub view Hall() {
   <section class="panel hall" aria-label="The library">

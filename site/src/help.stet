@@ -1,46 +1,13 @@
-// The keyboard shortcuts, and the dialog that explains the console.
+// The dialog that explains the console.
 import widgets/dialog
-import widgets/shortcuts { Command }
-import ./catalog { DriveId, drive_count, tape_length }
+import widgets/shortcuts
+import ./catalog { tape_length }
 import ./drive { threading_seconds, winding_speed }
-import ./station
-import ./wording
+import ./keyboard
 
-type Shortcut = toggle_pause | change_speed(steps: Int) | toggle_drive(DriveId) | explain
-
-const clock_commands: List<Command<Shortcut>> = [
-  Command { id: :toggle_pause, label: "Play or pause", keys: "p" },
-  Command { id: :change_speed(1), label: "Faster", keys: "f" },
-  Command { id: :change_speed(-1), label: "Slower", keys: "s" },
-  Command { id: :explain, label: "How it works", keys: "?" },
-]
-
-live commands = clock_commands + List.filled_by(drive_count, drive_command)
-
-var listener = shortcuts.Listener()
 var is_open = false
 
-fn drive_command(id: Int) -> Command<Shortcut> {
-  Command {
-    id: :toggle_drive(id),
-    label: "Disable or enable {wording.drive_name(id)}",
-    keys: "{id + 1}",
-  }
-}
-
 pub fn open() { @is_open = true }
-
-pub fn press(key: KeyEvent) {
-  if key.repeat or station.is_asking { return }
-  shortcut = @listener.press(key, @commands) else return
-  match shortcut {
-    :toggle_pause => station.toggle_pause()
-    :change_speed(steps) => station.change_speed(steps)
-    :toggle_drive(id) =>
-      station.give(:set_enabled(id, not station.shift.plant.drives[id].is_enabled))
-    :explain => open()
-  }
-}
 
 pub view Help() {
   if @is_open {
@@ -52,7 +19,7 @@ pub view Help() {
         </header>
         <Explanation/>
         <h3>"Keys"</h3>
-        <shortcuts.Sheet commands={@commands}/>
+        <shortcuts.Sheet commands={keyboard.commands}/>
       </div>
     </dialog.Dialog>
   }

@@ -3,11 +3,11 @@ import fields
 import extra/data_table
 import widgets/dialog
 import ./catalog { Cartridge, TapeFile, files_on, label, owner, tape_length }
-import ./hall { tint }
 import ./plant { Plant }
 import ./queue { operator_name }
 import ./station
 import ./tape_strip { TapeStrip }
+import ./tint { tint }
 import ./wording
 
 data FileRow { number: Int, name: Text, start: Int, size: Int, readers: Text, is_mine: Bool }

@@ -9,13 +9,13 @@ label { font-size: inherit; }
 .expected.done { color: var(--muted-foreground); }
 .pages { padding: 0 0.85rem 0.4rem; }
 
-.orders { display: inline-flex; gap: 0.3rem; }
+.urgencies { display: inline-flex; gap: 0.3rem; }
 .hold { --pressed: var(--held); }
 
 /* The data table draws the rows, so their rules are global. They close up where the panel is narrow. */
 @media (max-width: 76rem) {
   .job-list :global(tr > *) { padding-inline: 0.25rem; font-size: 0.8rem; }
-  .orders :global(button) { padding-inline: 0.5rem; }
+  .urgencies :global(button) { padding-inline: 0.5rem; }
 }
 
 @media (width > 40rem) {
@@ -25,7 +25,7 @@ label { font-size: inherit; }
 
 /* On a phone each job has two lines. A column is picked by its heading, as in load_order.css. */
 @media (max-width: 40rem) {
-  .orders { flex-direction: column; }
+  .urgencies { flex-direction: column; }
   .job-list { scroll-padding-top: 4rem; }
   .job-list :global(:is(table, thead, tbody)) { display: block; }
   .job-list :global(thead) { position: sticky; top: 0; z-index: 1; background: var(--panel); }

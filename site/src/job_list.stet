@@ -3,8 +3,8 @@ import fields
 import extra/data_table
 import ./forecast { Expected }
 import ./job { Urgency }
-import ./load_order { CartridgeButton, OrderButton }
 import ./plant { Plant }
+import ./row_buttons { CartridgeButton, UrgencyButton }
 import ./station
 import ./wording
 
@@ -116,14 +116,14 @@ pub view JobList() {
           "waited" => "{wording.wait(line.waited)}"
           "expected" => <span class="expected" class.done={line.is_done}>{line.expected}</span>
           else => if not line.is_done {
-            <span class="orders">
-              <OrderButton
+            <span class="urgencies">
+              <UrgencyButton
                 verb="Rush"
                 name="job {line.number}"
                 is_pressed={line.urgency == :rushed}
                 on.press={toggle(line, :rushed)}
               />
-              <OrderButton
+              <UrgencyButton
                 class="hold"
                 verb="Hold"
                 name="job {line.number}"

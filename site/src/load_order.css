@@ -8,8 +8,6 @@
   .standing { min-width: 0; white-space: normal; }
 }
 
-.order { min-height: 1.6rem; padding-block: 0; }
-.order[aria-pressed="true"] { background: var(--pressed, var(--reading)); color: var(--on-bright); }
 .tape { min-width: max(8rem, 100cqw - 44rem); }
 
 /* The data table draws the rows, so their rules are global. It puts each column's heading in the

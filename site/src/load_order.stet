@@ -1,12 +1,13 @@
 // The cartridges that are waiting for a drive, in the order that the console would load them.
 import fields
 import extra/data_table
-import ./catalog { Cartridge, cartridge_count, label }
-import ./hall { tint }
+import ./catalog { cartridge_count, label }
 import ./planner { Standing }
 import ./plant { Plant }
+import ./row_buttons { CartridgeButton, UrgencyButton }
 import ./station
 import ./tape_strip { TapeStrip }
+import ./tint { tint }
 import ./wording
 
 data Line {
@@ -76,7 +77,7 @@ pub view LoadOrder() {
         "requests" => <span class="requests">"{line.requests}"</span>
         "waited" => <span class="waited">{wording.wait(line.waited)}</span>
         "standing" => <Status line={line}/>
-        else => <OrderButton
+        else => <UrgencyButton
           verb="Rush"
           name={label(line.cartridge)}
           is_pressed={line.is_cartridge_rushed}
@@ -89,34 +90,10 @@ pub view LoadOrder() {
   </data_table.Table>
 }
 
-pub view CartridgeButton(cartridge: Cartridge) {
-  <button
-    class="plain tag {tint(cartridge)}"
-    aria-label="Look at {label(cartridge)}"
-    on.click={station.inspect(cartridge)}
-  >
-    {label(cartridge)}
-  </button>
-}
-
 view Status(line: Line) {
   is_coming = station.shift.plant.robot.load()?.cartridge == line.cartridge
 
   <span class="standing {line.standing.name}" class.coming={is_coming}>
     if is_coming { "On its way" } else { {line.standing.title} }
   </span>
-}
-
-// Rush or Hold. First come takes no notice of either.
-pub view OrderButton(verb: Str, name: Str, is_pressed: Bool, on.press, ...button) {
-  <button
-    class="small order"
-    aria-label="{verb} {name}"
-    aria-pressed={is_pressed}
-    disabled={not station.shift.plant.policy.heeds_preferences() or station.shift.is_over()}
-    on.click={on.press()}
-    ...
-  >
-    {verb}
-  </button>
 }

@@ -1,4 +1,5 @@
 import test_tabs { BrowserTab, css }
+import ./catalog { Cartridge }
 import ./pages {
   column_on, drawn_in_drive, open_paused, play_for, play_until, switch_all_drives, untouched_shift,
 }

@@ -34,8 +34,8 @@ pub var shows_report = false
 pub live is_running = not @is_paused and not @shift.is_over()
 
 // The clock stands still for the question, but isn't paused, so it goes on as it was afterward.
-pub live is_asking = ask_to_start.running
-pub live is_ticking = @is_running and not @is_asking
+pub live is_confirming_discard = confirm_and_start.running
+pub live is_ticking = @is_running and not @is_confirming_discard
 
 task keep_time {
   run while @is_ticking
@@ -74,7 +74,8 @@ fn advance(seconds: Int) {
 
 pub fn skip_to_end() { advance(shift_seconds) }
 
-pub action ask_to_start(scenario: Scenario) {
+// Starts a new shift, once the operator has agreed to discard this one if it's worth keeping.
+pub action confirm_and_start(scenario: Scenario) {
   skip if running
 
   if not @shift.is_worth_keeping() or await agrees_to_discard() { start(scenario) }
@@ -103,7 +104,7 @@ fn start(scenario: Scenario) {
 }
 
 pub fn try_again() {
-  ask_to_start(@shift.scenario)
+  confirm_and_start(@shift.scenario)
   @is_paused = true
   advise()
 }

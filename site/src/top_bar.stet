@@ -50,7 +50,7 @@ view ShiftControls() {
     <select
       aria-label="Scenario"
       value={station.shift.scenario}
-      on.change={station.ask_to_start(value)}
+      on.change={station.confirm_and_start(value)}
     >
       for scenario in Scenario.all { <option value={scenario.name}>{scenario.title}</option> }
     </select>
@@ -58,7 +58,7 @@ view ShiftControls() {
       class="ghost icon"
       aria-label="Start over"
       data-tip="Start over"
-      on.click={station.ask_to_start(station.shift.scenario)}
+      on.click={station.confirm_and_start(station.shift.scenario)}
     >
       <Icon name={icons.rotate_ccw}/>
     </button>
