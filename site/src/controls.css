@@ -2,7 +2,7 @@
 header { display: flex; align-items: center; justify-content: space-between; margin-bottom: 0.4rem; }
 h2 { margin: 0; font-size: 0.95rem; }
 fieldset { display: grid; gap: 0.3rem; min-width: 0; margin: 0; padding: 0; border: 0; }
-fieldset fieldset:disabled :is(.experiment, .slider span, b, small) { opacity: 0.45; }
+fieldset fieldset:disabled .experiment { opacity: 0.45; }
 
 .choice { display: flex; align-items: center; justify-content: space-between; }
 .choice .segmented { width: 15rem; }
@@ -10,9 +10,3 @@ fieldset fieldset:disabled :is(.experiment, .slider span, b, small) { opacity: 0
 .choice button { flex: auto; min-height: 1.6rem; padding: 0 0.4rem; font-size: 0.8rem; }
 .experiment { color: var(--tint); font-weight: 600; }
 .experiment-wait { margin-inline: auto 0.5rem; color: var(--muted-foreground); font-size: 0.8rem; white-space: nowrap; }
-
-.slider { grid-template-columns: 1fr auto; gap: 0; margin-top: 0.4rem; font-size: inherit; }
-.slider span { grid-area: 1 / 1; }
-.slider b { grid-area: 1 / 2; }
-.slider input, .slider small { grid-column: 1 / -1; width: 100%; margin: 0; }
-.slider small { font-size: 0.77rem; line-height: 1.3; }

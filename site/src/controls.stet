@@ -1,6 +1,7 @@
 // The operator's say in the schedule. Each change takes effect at once.
 import ./catalog { Experiment }
-import ./policy { BatchSize, LimitMinutes, ReadingOrder, Policy, Priority, WriteMark }
+import ./policy { BatchSize, LimitMinutes, Policy, Priority, ReadingOrder, WriteMark }
+import ./slider { Slider }
 import ./station
 import ./wording
 
@@ -79,8 +80,8 @@ view BatchSlider() {
   <Slider
     name="Smallest batch"
     shown={size.with_noun("request", "requests")}
-    low={1}
-    high={8}
+    low={policy.min_batch_size}
+    high={policy.max_batch_size}
     setting={size}
     on.slide={change(Policy { ..@settings, smallest_batch: BatchSize.of(value) else return })}
   >
@@ -94,8 +95,8 @@ view LimitSlider() {
   <Slider
     name="Waiting limit"
     shown="{minutes} min"
-    low={5}
-    high={60}
+    low={policy.min_limit_minutes}
+    high={policy.max_limit_minutes}
     step={5}
     setting={minutes}
     on.slide={change(Policy { ..@settings, limit_minutes: LimitMinutes.of(value) else return })}
@@ -110,72 +111,12 @@ view MarkSlider() {
   <Slider
     name="Start writing at"
     shown="{mark}% full"
-    low={20}
-    high={90}
+    low={policy.min_write_mark}
+    high={policy.max_write_mark}
     step={5}
     setting={mark}
     on.slide={change(Policy { ..@settings, write_mark: WriteMark.of(value) else return })}
   >
     "Starting later leaves the drives to readers for longer, but a full buffer loses new data."
   </Slider>
-}
-
-// The browser moves a slider as soon as a finger lands on it, before it knows whether that's to
-// scroll. So a touch gives no order until it has gone clearly sideways, or has lifted as a tap.
-type Touch = resting(offered: Int?) | dragging | swiping
-
-// How many pixels a finger may stray and still be resting.
-const wobble = 16.0
-
-view Slider(
-  name: Str,
-  shown: Str,
-  low: Int,
-  high: Int,
-  step: Int = 1,
-  setting: Int,
-  on.slide: Int,
-  children: view(),
-) {
-  var touch: Touch? = none
-  var landed = (0.0, 0.0)
-
-  fn follow(pointer: PointerEvent) {
-    if @touch is not some(:resting(_)) { return }
-    (across, along) = ((pointer.client_x - @landed.0).abs(), (pointer.client_y - @landed.1).abs())
-    if max(across, along) > wobble {
-      @touch = if across > 1.5 * along { :dragging } else { :swiping }
-    }
-  }
-
-  fn offer(offered: Int) {
-    match @touch {
-      none | some(:dragging) => on.slide(offered)
-      some(:resting(_)) => @touch = :resting(offered)
-      some(:swiping) => {}
-    }
-  }
-
-  // Once the page scrolls, no more pointer events come. So it's the touch's own end that's heard.
-  <label class="slider">
-    <span>{name}</span>
-    <b>{shown}</b>
-    <input
-      type="range"
-      aria-label={name}
-      aria-valuetext={shown}
-      min={low}
-      max={high}
-      step={step}
-      value={setting}
-      on.pointerdown={@landed = (event.client_x, event.client_y)}
-      on.pointermove={follow(event)}
-      on.pointerup={if @touch is some(:resting(some(tapped))) { on.slide(tapped) }}
-      on.touchstart={@touch = :resting(none)}
-      on.touchend={@touch = none}
-      on.touchcancel={@touch = none}
-      on.input={offer(value)}
-    />
-    <small>children()</small>
-  </label>
 }

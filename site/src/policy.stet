@@ -14,9 +14,18 @@ pub table Priority | title: Str {
   high             | "High"
 }
 
-pub type LimitMinutes = Int where 5 <= it <= 60
-pub type BatchSize = Int where 1 <= it <= 8
-pub type WriteMark = Int where 20 <= it <= 90
+pub const min_limit_minutes = 5
+pub const max_limit_minutes = 60
+pub type LimitMinutes = Int where min_limit_minutes <= it <= max_limit_minutes
+
+pub const min_batch_size = 1
+pub const max_batch_size = 8
+pub type BatchSize = Int where min_batch_size <= it <= max_batch_size
+
+// This is a percentage of the buffer.
+pub const min_write_mark = 20
+pub const max_write_mark = 90
+pub type WriteMark = Int where min_write_mark <= it <= max_write_mark
 
 pub data Policy {
   reading_order: ReadingOrder = :grouped,
