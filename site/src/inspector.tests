@@ -1,6 +1,7 @@
 import test_tabs { BoundingBox, css, wait }
 import ./pages {
-  now_on, open_by_touch, open_paused, play_for, side_margin, switch_all_drives, untouched_shift,
+  now_on, open_by_touch, open_paused, play_for, play_until, side_margin, switch_all_drives,
+  untouched_shift,
 }
 
 with test_tabs
@@ -40,6 +41,15 @@ test "the operator can ask for a file once, and is told when it arrives" {
   // The robot makes two trips of eleven seconds, and the file is at the start of the tape.
   took = wording.wait(11 + 11 + 20 + files_on(17)[0].size)
   expect tab.has_text(css(".toast"), "Your file CA2/01 arrived after {took}.")
+}
+
+test "an arrival is told of just once, even if the clock stops on its very second" {
+  tab = open_paused()
+  for label in ["Cartridge AR2", "Request AR2/01", "Close", "Rush AR2"] { tab.click(label) }
+  for (second, toasts) in [(89, 0), (90, 1), (92, 1)] {
+    play_until(tab, second)
+    expect tab.count(css(".toast")) == toasts
+  }
 }
 
 test "the operator's wait counts from when they ask, and not from the start of the shift" {

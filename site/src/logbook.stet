@@ -63,12 +63,18 @@ pub fn Logbook.spend(edit self, drive: DriveId, activity: Activity, now: Int) {
 }
 
 pub fn Logbook.note(edit self, at: Int, event: Event) {
-  if event is :loaded(_) { @loads += 1 }
-
   // A file arrives as its second ends, so it stays after what other drives decide in that second.
   place = @entries.partition_point(entry => entry.at <= at)
   @entries.insert(place, Entry { at, event })
 }
+
+pub fn Logbook.entries_after(self, time: Int) -> [Entry] {
+  claim every entry in @entries { result.has(entry) == (entry.at > time) }
+
+  @entries[@entries.partition_point(entry => entry.at <= time)..]
+}
+
+pub fn Logbook.count_load(edit self) { @loads += 1 }
 
 pub fn Logbook.count_answer(edit self, file: TapeFile, waited: Int) {
   @waits.add(waited)

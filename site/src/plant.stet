@@ -221,6 +221,7 @@ fn Plant.try_to_load(edit self, id: DriveId, cartridge: Cartridge) {
   @library.exchange(:drive(id))
   @drives[id].phase = :threading(threading_seconds)
   @logbook.note(@now, :loaded(load))
+  @logbook.count_load()
   @robot.rest()
 }
 

@@ -50,6 +50,7 @@ pub fn Shift.new(scenario: Scenario, policy: Policy) -> Shift {
   var shift = Shift { scenario, upcoming: scenario.arrivals().reversed() }
   shift.apply(:set_policy(policy))
   shift.receive_arrivals()
+  shift.take_sample_if_due()
   shift
 }
 
@@ -109,6 +110,7 @@ pub fn Shift.advance(edit self, seconds: Int) {
 
     @tick()
     @receive_arrivals()
+    @take_sample_if_due()
   }
 }
 
@@ -139,10 +141,12 @@ fn Shift.receive_arrivals(edit self) {
 
     @apply(arrival.input)
   }
+}
 
-  if now % sample_seconds == 0 {
-    @samples.push(Sample { at: now, fill: @plant.buffer.fill, waiting: @plant.queue.requests.size })
-  }
+fn Shift.take_sample_if_due(edit self) {
+  if @plant.now % sample_seconds != 0 { return }
+  (fill, waiting) = (@plant.buffer.fill, @plant.queue.requests.size)
+  @samples.push(Sample { at: @plant.now, fill, waiting })
 }
 
 spec fn has_no_asks(upcoming: [Arrival], until: Int) -> Bool {

@@ -416,7 +416,7 @@ test "in a whole shift, a job is done from the second that its last request is a
     == visits.map((id, requests) => (requests[0].physicist, requests[0].asked_at, done_at.get(id)))
 }
 
-// The page tells of each entry that's past those that it has seen, so none may go in before them.
+// Decisions shows the log as it grows, and no entry should turn up below one that's been read.
 test "the log only grows, in order of time, and each file of yours arrives when its job is done" {
   set_time_limit(120s)
   var shift = Shift(:record, Policy { write_mark: 80 }), shared_seconds = 0

@@ -56,9 +56,11 @@ task keep_time {
 
 fn advance(seconds: Int) {
   if @shift.is_over() { return }
-  seen = @shift.plant.logbook.entries.size
+  began_at = @shift.plant.now
   @shift.advance(seconds)
-  for entry in @shift.plant.logbook.entries[seen..] {
+
+  // An arrival bears the end of its second (`rules.dates_entries`), so these are just the new ones.
+  for entry in @shift.plant.logbook.entries_after(began_at) {
     if entry.event is :answered_operator(file, waited) {
       toasts.show(wording.delivery(file, waited), kind: :success)
     }
