@@ -2,7 +2,8 @@
 import random
 
 pub const rack_columns = 8
-pub const cartridge_count = 48
+pub const rack_rows = 6
+pub const cartridge_count = rack_columns * rack_rows
 
 // The first four rows of the rack hold old files, and the last two are blank.
 pub const archive_count = 32

@@ -37,7 +37,7 @@ pub fn next_errand(plant: Plant) -> (Errand, Place)? {
   (:shelving(plant.cartridge_in(id)), :drive(id))
 }
 
-// Writing comes before reading, since a reader can wait and the accelerator can't.
+// Writing comes before reading, since a physicist can wait and the accelerator can't.
 fn next_load(plant: Plant) -> Load? {
   claim if rules.owes_load(plant) { result is not none }
 

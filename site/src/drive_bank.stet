@@ -18,8 +18,9 @@ view DriveCard(id: DriveId) {
   live activity = station.shift.plant.activity(id)
 
   name = wording.drive_name(id)
+  tape_tint: HtmlName = if @cartridge is some(held) { tint(held) } else { "" }
 
-  <div class="drive doing-{@activity.name} {tint(@cartridge else 0)}" data-drive={id + 1}>
+  <div class="drive doing-{@activity.name} {tape_tint}" data-drive={id + 1}>
     <Reels head={@drive.head} has_tape={@cartridge is not none}/>
     <h2>{name}</h2>
     <span class="activity">{@activity.title}</span>

@@ -4,8 +4,9 @@ import ./catalog { Cartridge, TapeFile }
 // Each request of a visit says how many there will be. The id tells one visit from another.
 pub data Visit { id: Int, size: Int } where size >= 1
 
-// A visit of one is over as soon as it begins, so no other request can join its job.
-pub const lone_visit = Visit { id: 0, size: 1 }
+// The visit of a request that stands alone, as the operator's do. They can all share it, since a
+// visit of one is over as soon as it begins. A scenario's ids count from 0, so none is the same.
+pub const lone_visit = Visit { id: -1, size: 1 }
 
 // What the operator has said about a job. It can't be both rushed and held.
 pub type Urgency = usual | rushed | held

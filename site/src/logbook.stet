@@ -95,13 +95,20 @@ pub fn Logbook.moving_share(self) -> Int? {
 
 // The percentage for each of `busy_activities`.
 pub fn Logbook.busy_shares(self) -> List<Int>? {
-  spec busy = @seconds[0] + @seconds[1] + @seconds[2] + @seconds[3]
+  spec reading_time = @seconds[Int(Activity.reading)]
+  spec writing_time = @seconds[Int(Activity.writing)]
+  spec winding_time = @seconds[Int(Activity.winding)]
+  spec changing_time = @seconds[Int(Activity.changing)]
+  spec busy = reading_time + writing_time + winding_time + changing_time
   claim (result is none) == (busy == 0)
   claim if result is some(shares) {
-    shares.size == 4
-      and shares[0] + shares[1] == @moving_share()
+    shares is [reading, writing, winding, changing]
+      and reading + writing == @moving_share()
       and shares.sum() == 100
-      and every at, share in shares { is_rounded(share, @seconds[at], busy) }
+      and is_rounded(reading, reading_time, busy)
+      and is_rounded(writing, writing_time, busy)
+      and is_rounded(winding, winding_time, busy)
+      and is_rounded(changing, changing_time, busy)
   }
 
   moving = try @moving_share()

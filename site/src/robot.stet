@@ -1,5 +1,5 @@
 // The robot's travels. What it holds is the library's business.
-import ./catalog { Cartridge, DriveId, rack_columns }
+import ./catalog { Cartridge, DriveId, drive_count, rack_columns, rack_rows }
 import ./library { Place }
 import ./planner { Standing }
 
@@ -19,11 +19,12 @@ pub data Robot {
   elapsed: Int = 0,
 }
 
-// The column and the row of a place. The drives stand in a column beyond the rack.
+// The column and the row of a place. The drives stand in a column beyond the rack, spread from its
+// top row to its bottom one. Rounding down puts them level with rows 0, 1, 3 and 5.
 fn grid_position(place: Place) -> (Int, Int) {
   match place {
     :slot(slot) => (slot % rack_columns, slot / rack_columns)
-    :drive(drive) => (rack_columns + 1, drive * 5 / 3)
+    :drive(drive) => (rack_columns + 1, drive * (rack_rows - 1) / (drive_count - 1))
   }
 }
 
