@@ -1,6 +1,7 @@
 import test_tabs { BrowserTab, css, wait }
 import ./pages {
-  column_on, now_on, open_by_touch, open_paused, play_until, switch_all_drives, untouched_shift,
+  clock_reaches, column_on, drawn_in_drive, now_on, open_by_touch, open_paused, play_until,
+  switch_all_drives, untouched_shift,
 }
 import ./plant { Plant }
 import ./shift { Shift }
@@ -77,6 +78,26 @@ test "another try starts paused with the same orders, and is compared with the f
   expect tab.texts(css(".tries small"))[2]
     == "batch 4, limit 20 min, write at 40%, drives off 180 min"
   expect tab.has_text(css(".verdict"), "just as long")
+}
+
+test "the example in README.md runs as shown, however long it takes to press Pause" {
+  set_time_limit(120s)
+  tab = open_paused()
+  is_slow = each(false, true)
+  play_until(tab, if is_slow { 700 } else { 40 })
+  tab.click("Start over")
+  if is_slow { tab.click("Discard") }
+  expect now_on(tab) == 0 and tab.texts(css(".load-order .tag"))[0] == "AR7"
+  expect tab.texts(css(".load-order .requests"))[0] == "8"
+  tab.click("Play")
+  expect clock_reaches(tab, 15) and drawn_in_drive(tab, 1) == ["AR7"]
+  tab.click("Skip to the end")
+  expect tab.has_text(css(".verdict"), "readers waited 11m 20s less")
+  for label in ["Try other orders", "By job", "Skip to the end"] { tab.click(label) }
+  expect tab.texts(css(".tries b")) == ["Try 2", "First come", "Try 1"]
+  expect column_on(tab, ".tries", "Average wait") == ["8m 22s", "19m 18s", "7m 58s"]
+  expect column_on(tab, ".tries", "Job wait") == ["9m 53s", "21m 09s", "12m 40s"]
+  expect column_on(tab, ".tries", "Loads") == ["121", "137", "120"]
 }
 
 test "an abandoned shift isn't a try, and nor is one of another scenario" {
