@@ -241,6 +241,7 @@ fn Plant.run_drive(edit self, id: DriveId) {
   if @drives[id].phase == :ready { @assign(id) }
   @logbook.spend(id, @activity(id), @now)
   @move_tape(id)
+  proof reasons_last(old self, self, old self, old self)
   prove rules.sends_away_fairly(old self, self)
   proof need_only_falls(old self, self)
   proof a_drive_to_spare(old self, id)
